@@ -1,10 +1,4 @@
-pub fn number(text: Str) -> Fraction { Fraction.read(text) else panic("not a number") }
-
-// Reads a quantity such as "2 tbsp".
-pub fn quantity(text: Str) -> Quantity {
-  (amount, some(unit)) = text.cut(' ') else panic("no unit")
-  Quantity { amount: number(amount), unit: Unit.from_name(unit) else panic("not a unit") }
-}
+import ./fixtures { number, quantity }
 
 test "weights need nothing stated" {
   (written, grams) = each(
