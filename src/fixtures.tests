@@ -1,7 +1,10 @@
 // Short ways for tests to write the servers' documents.
 import format { Flat }
+import time { Date }
 import ./fraction { Fraction }
+import ./names { Name }
 import ./recipes { Item, Line, Portion, Recipe, Substitute }
+import ./sheets { Nutrition, Sheet }
 import ./units { Quantity, StatedWeights, Unit }
 
 pub fn number(text: Str) -> Fraction { Fraction.read(text) else panic("not a number") }
@@ -38,4 +41,33 @@ pub fn recipe_of(
   stated: StatedWeights = StatedWeights {},
 ) -> Recipe {
   Recipe { id, name: id, makes: quantity(makes), stated: Flat(stated), lines: lines.map(line_of) }
+}
+
+pub fn day(text: Str) -> Date { Date.read(text) else panic("not a date") }
+
+// A sheet that's valid from the start of 2027, for a food that's a tenth fat.
+pub fn sheet_of(
+  ingredient: Str,
+  allergens: List<Name> = [],
+  stated: StatedWeights = StatedWeights {},
+) -> Sheet {
+  zero = number("0")
+  Sheet {
+    id: "{ingredient}-1",
+    ingredient,
+    name: ingredient,
+    supplier: "Acme",
+    valid_from: day("2027-01-01"),
+    stated: Flat(stated),
+    allergens,
+    per_100g: Nutrition {
+      energy_kcal: number("90"),
+      fat: number("10"),
+      saturates: zero,
+      carbohydrate: zero,
+      sugars: zero,
+      protein: zero,
+      salt: zero,
+    },
+  }
 }

@@ -1,0 +1,90 @@
+// Suppliers' ingredient sheets, as the sheet server sends them.
+import format { Flat }
+import json { Json }
+import time { Date }
+import unicode
+import ./fraction { Fraction }
+import ./names { Id, Name }
+import ./units { StatedWeights }
+
+pub data Sheet is Json {
+  id: Id,
+  ingredient: Id,
+  name: Name,
+  supplier: Name,
+  valid_from: Date,
+  valid_until: Date? = none,
+  stated: Flat<StatedWeights>,
+  // This has no default, so that a sheet that doesn't say isn't taken to be free of allergens.
+  allergens: List<Name>,
+  may_contain: List<Name> = [],
+  per_100g: Nutrition,
+  made_of: Composition? = none,
+}
+
+// What a bought-in food, such as soy sauce, is made of by weight.
+pub type Composition = List<Component> where is_complete(it), "must add up to 100 percent"
+pub data Component { ingredient: Id, name: Name, percent: Percent }
+pub type Percent = Fraction where it.is_at_most(fraction.whole(100)), "can't be more than 100"
+
+fn is_complete(components: [Component]) -> Bool {
+  var total = fraction.whole(0)
+  for component in components { total = total.plus(component.percent) }
+  total == fraction.whole(100)
+}
+
+// All but energy are in grams.
+pub data Nutrition {
+  energy_kcal: Fraction,
+  fat: Percent,
+  saturates: Percent,
+  carbohydrate: Percent,
+  sugars: Percent,
+  protein: Percent,
+  salt: Percent,
+}
+
+pub type Nutrient = energy | fat | saturates | carbohydrate | sugars | protein | salt
+
+pub fn Nutrition.amount_of(self, nutrient: Nutrient) -> Fraction {
+  match nutrient {
+    :energy => @energy_kcal
+    :fat => @fat
+    :saturates => @saturates
+    :carbohydrate => @carbohydrate
+    :sugars => @sugars
+    :protein => @protein
+    :salt => @salt
+  }
+}
+
+pub fn Sheet.is_valid_on(self, date: Date) -> Bool {
+  has_expired = @valid_until is some(last_day) and last_day < date
+  @valid_from <= date and not has_expired
+}
+
+pub type Presence = contains | may_contain
+
+// An allergen is any word that a supplier uses, so that an unfamiliar one is never dropped.
+pub data Warning { presence: Presence, allergen: Text }
+
+// Suppliers' "Milk" and "milk " are the same allergen.
+pub fn allergen_name(written: Str) -> Text { unicode.lower(unicode.trim(written)) }
+
+pub fn Sheet.warnings(self) -> List<Warning> {
+  claim every written in @allergens {
+    result.has(Warning { presence: :contains, allergen: allergen_name(written) })
+  }
+
+  claim every written in @may_contain {
+    result.has(Warning { presence: :may_contain, allergen: allergen_name(written) })
+  }
+
+  claim result.size == @allergens.size + @may_contain.size
+
+  as_warnings(@allergens, :contains) + as_warnings(@may_contain, :may_contain)
+}
+
+fn as_warnings(allergens: [Name], presence: Presence) -> List<Warning> {
+  allergens.map(written => Warning { presence, allergen: allergen_name(written) })
+}
