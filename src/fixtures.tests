@@ -1,9 +1,10 @@
 // Short ways for tests to write the servers' documents.
 import format { Flat }
 import time { Date }
+import ./catalog { Catalog }
 import ./fraction { Fraction }
 import ./names { Name }
-import ./recipes { Item, Line, Portion, Recipe, Substitute }
+import ./recipes { Dish, Item, Line, Portion, Recipe, Substitute }
 import ./sheets { Nutrition, Sheet }
 import ./units { Quantity, StatedWeights, Unit }
 
@@ -71,3 +72,13 @@ pub fn sheet_of(
     },
   }
 }
+
+// A catalog for packing on 2027-01-11.
+pub fn catalog_of(all_recipes: [Recipe], all_sheets: [Sheet]) -> Catalog {
+  var known = Catalog { packing_date: day("2027-01-11") }
+  for recipe in all_recipes { known.recipes[recipe.id] = recipe }
+  for sheet in all_sheets { known.sheets.get_or_insert(sheet.ingredient, []).push(sheet) }
+  known
+}
+
+pub fn for_two(recipe: Str) -> Dish { Dish { recipe, servings: 2 } }
