@@ -33,6 +33,12 @@ fn is_complete(components: [Component]) -> Bool {
   total == fraction.whole(100)
 }
 
+// What a label lists for this food, which is the food itself unless the sheet breaks it down.
+pub fn Sheet.components(self) -> List<Component> {
+  if @made_of is some(components) { return components }
+  [Component { ingredient: @ingredient, name: @name, percent: fraction.whole(100) }]
+}
+
 // All but energy are in grams.
 pub data Nutrition {
   energy_kcal: Fraction,
