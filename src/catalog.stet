@@ -1,7 +1,7 @@
 // All that the two servers said about a week's dishes. Labels are worked out from this alone.
 import graph
 import time { Date }
-import ./names { Id }
+import ./names { Id, Name }
 import ./recipes { Dish, Item, Portion, Recipe }
 import ./sheets { Sheet }
 
@@ -46,4 +46,12 @@ pub fn Catalog.cooking_order(self, dish: Dish) -> graph.SortResult<Id> {
   }
 
   graph.dependency_order(ids, needs)
+}
+
+// What people call an item, or its id if no document names it.
+pub fn Catalog.name_of(self, item: Item) -> Name {
+  match item {
+    :recipe(id) => @recipes.get(id)?.name else id
+    :ingredient(id) => @valid_sheets(item).first()?.name else id
+  }
 }

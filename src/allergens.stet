@@ -1,0 +1,83 @@
+// A dish's allergens, and the chains of recipes that bring each one in.
+import graph
+import ./catalog { Catalog }
+import ./names { Id, Name }
+import ./recipes { Dish, Item }
+import ./sheets { Warning }
+
+pub data Allergen { warning: Warning, chains: List<Chain> }
+
+// The links run from the dish down to the source.
+pub data Chain { links: List<Link>, source: Source }
+pub data Link { item: Item, instead_of: Item? = none }
+
+// A chain that reaches a recipe which an earlier chain went through stops there. That accounts for
+// every route in few lines, though the routes can double with each level of recipes.
+pub type Source = sheet(id: Id, supplier: Name) | earlier_chain
+
+// In alphabetical order. Quantities play no part, so the smallest trace counts.
+pub fn of_dish(known: Catalog, dish: Dish) -> List<Allergen> {
+  items = known.items_in(dish)
+  users = users_of_each(known, items)
+  warnings_for(known, items).map(warning => {
+    declaring = items.filter(item => not sources(known, item, warning).is_empty())
+    carriers = graph.reachable(declaring, item => users.get(item) else [])
+    Allergen { warning, chains: chains_to(known, dish, warning, carriers) }
+  })
+}
+
+fn warnings_for(known: Catalog, items: [Item]) -> List<Warning> {
+  declared = items.flat_map(item => known.valid_sheets(item)).flat_map(sheet => sheet.warnings())
+  Set.of(declared).keys().sorted_by(warning => warning.allergen[..])
+}
+
+fn sources(known: Catalog, item: Item, warning: Warning) -> List<Source> {
+  declaring = known.valid_sheets(item).filter(sheet => sheet.warnings().has(warning))
+  declaring.map(sheet => Source.sheet(sheet.id, sheet.supplier))
+}
+
+// The recipes that each item goes directly into.
+fn users_of_each(known: Catalog, items: [Item]) -> Map<Item, List<Item>> {
+  var users = Map<Item, List<Item>>()
+  for item in items {
+    for portion in known.portions_in(item) { users.get_or_insert(portion.of, []).push(item) }
+  }
+
+  users
+}
+
+// Searches depth first, in the order of the recipes' lines, among the items that carry the warning.
+fn chains_to(known: Catalog, dish: Dish, warning: Warning, carriers: Set<Item>) -> List<Chain> {
+  var chains = List<Chain>(), explained = Set<Item>()
+  var pending: List<List<Link>> = [[Link { item: :recipe(dish.recipe) }]]
+  while pending.pop() is some(links) {
+    item = links[links.size - 1].item
+    match item {
+      :ingredient(_) => for source in sources(known, item, warning) {
+        chains.push(Chain { links, source })
+      }
+      :recipe(_) if explained.has(item) => chains.push(Chain { links, source: :earlier_chain })
+      :recipe(id) => {
+        explained.add(item)
+        for next in reverse links_from(known, id) {
+          if carriers.has(next.item) { pending.push(links + [next]) }
+        }
+      }
+    }
+  }
+
+  chains
+}
+
+fn links_from(known: Catalog, id: Id) -> List<Link> {
+  recipe = known.recipes.get(id) else panic("only a known recipe carries an allergen")
+  var links = Set<Link>()
+  for line in recipe.lines {
+    usual = line.portion.value.of
+    for choice in line.choices() {
+      links.add(Link { item: choice.of, instead_of: if choice.of == usual { none } else { usual } })
+    }
+  }
+
+  links.keys()
+}
