@@ -1,0 +1,60 @@
+// Decides whether a dish gets a label, and what's on it.
+import ./allergens { Allergen }
+import ./catalog { Catalog }
+import ./contents { Contents, Range }
+import ./fraction
+import ./names { Name }
+import ./problems { Problem }
+import ./recipes { Dish }
+import ./sheets { Nutrient }
+
+pub type Outcome = labeled(Label) | blocked(List<Problem>)
+
+// Only `for_dish` makes one.
+pub type Label {
+  pub readonly ingredients: List<Ingredient>,  // For the whole box, heaviest first.
+  pub readonly per_serving: List<(Nutrient, Range)>,
+  pub readonly allergens: List<Allergen>,
+}
+
+pub data Ingredient { id: Text, name: Name, grams: Range }
+
+pub fn for_dish(known: Catalog, dish: Dish) -> Outcome {
+  found = problems.find(known, dish)
+  if not found.is_empty() { return :blocked(found) }
+
+  box = contents.of_dish(known, dish)
+  one_serving = fraction.ratio(1, u64(dish.servings))
+  :labeled(Label {
+    ingredients: ingredients_by_weight(known, dish, box),
+    per_serving: Nutrient.all.map(
+      nutrient => (nutrient, box.amount(:nutrient(nutrient)).times(one_serving))
+    ),
+    allergens: allergens.of_dish(known, dish),
+  })
+}
+
+fn ingredients_by_weight(known: Catalog, dish: Dish, box: Contents) -> List<Ingredient> {
+  var listed = ingredient_names(known, dish)
+    .map((id, name) => Ingredient { id, name, grams: box.amount(:grams_of(id)) })
+  listed.sort_with(is_listed_before)
+  listed
+}
+
+// If sheets disagree on a name, the one nearest to the dish wins.
+fn ingredient_names(known: Catalog, dish: Dish) -> Map<Text, Name> {
+  var by_id = Map<Text, Name>()
+  for sheet in known.items_in(dish).flat_map(item => known.valid_sheets(item)) {
+    for component in sheet.components() {
+      if not by_id.has(component.ingredient) { by_id[component.ingredient] = component.name }
+    }
+  }
+
+  by_id
+}
+
+fn is_listed_before(a: Ingredient, b: Ingredient) -> Bool {
+  if a.grams.high != b.grams.high { return b.grams.high.is_at_most(a.grams.high) }
+  if a.grams.low != b.grams.low { return b.grams.low.is_at_most(a.grams.low) }
+  a.name < b.name
+}
