@@ -1,8 +1,10 @@
 // These tests run the real main against fakes of the two servers, which serve the files in demo/.
+import json
 import server/scenarios {
   Behavior, CommandResult, FakeResponse, PeerRequest, Peers, peer_address, run_command, set_peer,
   set_peer_behavior, start_command,
 }
+import ./fixtures { recipe_of }
 
 with scenarios
 
@@ -86,6 +88,21 @@ test "a sheet that can't be fetched blocks only the dish that needs it" {
     expect run.exit_code == 1
     expect run.stdout.starts_with(week_two.cut_text("NO LABEL").0)
     expect run.stdout.contains("in honey-noodles, ingredient honey couldn't be fetched: ")
+  })
+}
+
+test "a server that hangs is given up on, but not one that lacks sheets" {
+  lines = List.filled_by(100, at => "1 g spice-{at}")
+  long_recipe = recipe_of("satay-noodles", "1 serving", lines.map(line => line[..]))
+  Peers.documents["recipes/satay-noodles"] = json.encode(long_recipe)
+  with_servers(() => {
+    expect run_command("2027-W03").stdout.count("has no sheet") == 200
+
+    set_peer("sheets", :stall)
+    started = Clock.now()
+    run = run_command("2027-W03")
+    expect run.exit_code == 1 and run.stdout.count("couldn't be fetched") == 200
+    expect Clock.now() - started < 80s
   })
 }
 
