@@ -3,6 +3,7 @@ import graph
 import ./catalog { Catalog }
 import ./names { Id, Name }
 import ./recipes { Dish, Item }
+import ./rules { carries, may_be_packed }
 import ./sheets { Warning }
 
 pub data Allergen { warning: Warning, chains: List<Chain> }
@@ -15,8 +16,19 @@ pub data Link { item: Item, instead_of: Item? = none }
 // every route in few lines, though the routes can double with each level of recipes.
 pub type Source = sheet(id: Id, supplier: Name) | earlier_chain
 
+// Whether the list has every warning of everything that may be packed.
+pub spec fn lists_all(known: Catalog, dish: Dish, listed: [Allergen]) -> Bool {
+  every item: Item, warning: Warning {
+    if may_be_packed(known, dish, item) and carries(known, item, warning) {
+      any allergen in listed { allergen.warning == warning }
+    }
+  }
+}
+
 // In alphabetical order. Quantities play no part, so the smallest trace counts.
 pub fn of_dish(known: Catalog, dish: Dish) -> List<Allergen> {
+  claim lists_all(known, dish, result)
+
   items = known.items_in(dish)
   users = users_of_each(known, items)
   warnings_for(known, items).map(warning => {
@@ -27,8 +39,22 @@ pub fn of_dish(known: Catalog, dish: Dish) -> List<Allergen> {
 }
 
 fn warnings_for(known: Catalog, items: [Item]) -> List<Warning> {
-  declared = items.flat_map(item => known.valid_sheets(item)).flat_map(sheet => sheet.warnings())
+  claim every item in items {
+    every warning: Warning {
+      if carries(known, item, warning) { result.has(warning) }
+    }
+  }
+
+  declared = items.flat_map(item => warnings_of(known, item))
   Set.of(declared).keys().sorted_by(warning => warning.allergen[..])
+}
+
+fn warnings_of(known: Catalog, item: Item) -> List<Warning> {
+  claim every warning: Warning {
+    if carries(known, item, warning) { result.has(warning) }
+  }
+
+  known.valid_sheets(item).flat_map(sheet => sheet.warnings())
 }
 
 fn sources(known: Catalog, item: Item, warning: Warning) -> List<Source> {

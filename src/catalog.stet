@@ -3,6 +3,7 @@ import graph
 import time { Date }
 import ./names { Id, Name }
 import ./recipes { Dish, Item, Portion, Recipe }
+import ./rules { applies, goes_into, may_be_packed }
 import ./sheets { Sheet }
 
 pub data Catalog {
@@ -15,6 +16,8 @@ pub data Catalog {
 
 // Any of these may describe what's packed. The dates are checked here, whatever the server did.
 pub fn Catalog.valid_sheets(self, item: Item) -> List<Sheet> {
+  claim every sheet: Sheet { result.has(sheet) == applies(self, item, sheet) }
+
   :ingredient(id) = item else return []
   on_file = @sheets.get(id) else return []
   on_file.filter(sheet => sheet.is_valid_on(@packing_date))
@@ -22,6 +25,8 @@ pub fn Catalog.valid_sheets(self, item: Item) -> List<Sheet> {
 
 // All that may go directly into an item, which is nothing unless it's a known recipe.
 pub fn Catalog.portions_in(self, item: Item) -> List<Portion> {
+  claim every portion: Portion { result.has(portion) == goes_into(self, item, portion) }
+
   :recipe(id) = item else return []
   recipe = @recipes.get(id) else return []
   recipe.choices()
@@ -29,9 +34,40 @@ pub fn Catalog.portions_in(self, item: Item) -> List<Portion> {
 
 // The dish's recipe and all that may go into it at any depth, each once and nearest first.
 pub fn Catalog.items_in(self, dish: Dish) -> List<Item> {
-  graph
-    .reachable([Item.recipe(dish.recipe)], item => @portions_in(item).map(portion => portion.of))
-    .keys()
+  claim every item: Item {
+    if may_be_packed(self, dish, item) { result.has(item) }
+  }
+
+  var items: List<Item> = [:recipe(dish.recipe)]
+  var seen = Set.of(items), done: Size = 0
+  while done < items.size {
+    invariant done <= items.size and seen.has(:recipe(dish.recipe))
+    invariant every item: Item { seen.has(item) == items.has(item) }
+    invariant every at in 0..done {
+      every portion: Portion {
+        if goes_into(self, items[at], portion) { seen.has(portion.of) }
+      }
+    }
+
+    items.append(newly_seen(edit seen, @portions_in(items[done])))
+    done += 1
+  }
+
+  proof rules.nothing_is_missed(self, dish, items)
+  items
+}
+
+// Adds the portions' items to `seen`, and returns those that weren't there yet.
+fn newly_seen(edit seen: Set<Item>, portions: [Portion]) -> List<Item> {
+  claim every portion in portions { seen.has(portion.of) }
+  claim every item: Item { seen.has(item) == ((old seen).has(item) or result.has(item)) }
+
+  var added = List<Item>()
+  for portion in portions {
+    if seen.add(portion.of) { added.push(portion.of) }
+  }
+
+  added
 }
 
 // The recipes of a dish, each after those that it uses, unless some of them use each other.

@@ -6,6 +6,7 @@ import ./fraction
 import ./names { Name }
 import ./problems { Problem }
 import ./recipes { Dish }
+import ./rules
 import ./sheets { Nutrient }
 
 pub type Outcome = labeled(Label) | blocked(List<Problem>)
@@ -16,10 +17,22 @@ pub type Label {
   pub readonly per_serving: List<(Nutrient, Range)>,
   pub readonly allergens: List<Allergen>,
 }
+  claim has_no_repeats(@ingredients)
+
+pub spec fn has_no_repeats(listed: [Ingredient]) -> Bool {
+  every id: Text { listed.count(ingredient => ingredient.id == id) <= 1 }
+}
 
 pub data Ingredient { id: Text, name: Name, grams: Range }
 
 pub fn for_dish(known: Catalog, dish: Dish) -> Outcome {
+  // No allergen of anything that may be packed is left off.
+  claim if result is :labeled(label) { allergens.lists_all(known, dish, label.allergens) }
+
+  // There's no label if a sheet, a recipe, a density or the weight of a piece is missing.
+  claim if result is :labeled(_) { rules.is_fully_documented(known, dish) }
+  claim if result is :labeled(_) { rules.is_documented(known, dish.portion()) }
+
   found = problems.find(known, dish)
   if not found.is_empty() { return :blocked(found) }
 
@@ -35,8 +48,18 @@ pub fn for_dish(known: Catalog, dish: Dish) -> Outcome {
 }
 
 fn ingredients_by_weight(known: Catalog, dish: Dish, box: Contents) -> List<Ingredient> {
-  var listed = ingredient_names(known, dish)
-    .map((id, name) => Ingredient { id, name, grams: box.amount(:grams_of(id)) })
+  claim has_no_repeats(result)
+
+  by_id = ingredient_names(known, dish)
+  var listed = List<Ingredient>()
+  for id, name in by_id {
+    invariant every other: Text {
+      listed.count(ingredient => ingredient.id == other) <= if _rest.has(other) { 0 } else { 1 }
+    }
+
+    listed.push(Ingredient { id, name, grams: box.amount(:grams_of(id)) })
+  }
+
   listed.sort_with(is_listed_before)
   listed
 }

@@ -2,6 +2,7 @@
 import ./catalog { Catalog }
 import ./names { Id }
 import ./recipes { Dish, Item, Portion }
+import ./rules { goes_into, is_documented, is_fully_documented }
 import ./units { Dimension }
 
 pub type Problem =
@@ -17,14 +18,22 @@ pub type Gap =
   | not_stated_by_recipe(Dimension)
 
 pub fn find(known: Catalog, dish: Dish) -> List<Problem> {
-  var found = problems_with(known, dish.portion(), none)
-  for item in known.items_in(dish) {
-    :recipe(id) = item else continue
-    for portion in known.portions_in(item) { found.append(problems_with(known, portion, id)) }
-  }
+  claim if result.is_empty() { is_fully_documented(known, dish) }
+  claim if result.is_empty() { is_documented(known, dish.portion()) }
 
+  var found = problems_with(known, dish.portion(), none)
+  found.append(known.items_in(dish).flat_map(item => problems_in(known, item)))
   if known.cooking_order(dish) is :cycle(ids) { found.push(:cycle(ids)) }
   found
+}
+
+fn problems_in(known: Catalog, item: Item) -> List<Problem> {
+  claim every portion: Portion {
+    if result.is_empty() and goes_into(known, item, portion) { is_documented(known, portion) }
+  }
+
+  :recipe(id) = item else return []
+  known.portions_in(item).flat_map(portion => problems_with(known, portion, id))
 }
 
 fn problems_with(known: Catalog, portion: Portion, used_in: Id?) -> List<Problem> {
@@ -32,6 +41,8 @@ fn problems_with(known: Catalog, portion: Portion, used_in: Id?) -> List<Problem
 }
 
 fn gaps(known: Catalog, portion: Portion) -> List<Gap> {
+  claim result.is_empty() == (is_documented(known, portion) and not known.failures.has(portion.of))
+
   if known.failures.get(portion.of) is some(reason) { return [:not_fetched(reason)] }
   match portion.of {
     :recipe(id) => recipe_gaps(known, id, portion)

@@ -77,16 +77,15 @@ pub data Warning { presence: Presence, allergen: Text }
 // Suppliers' "Milk" and "milk " are the same allergen.
 pub fn allergen_name(written: Str) -> Text { unicode.lower(unicode.trim(written)) }
 
+pub spec fn Sheet.declares(self, warning: Warning) -> Bool {
+  match warning.presence {
+    :contains => any written in @allergens { warning.allergen == allergen_name(written) }
+    :may_contain => any written in @may_contain { warning.allergen == allergen_name(written) }
+  }
+}
+
 pub fn Sheet.warnings(self) -> List<Warning> {
-  claim every written in @allergens {
-    result.has(Warning { presence: :contains, allergen: allergen_name(written) })
-  }
-
-  claim every written in @may_contain {
-    result.has(Warning { presence: :may_contain, allergen: allergen_name(written) })
-  }
-
-  claim result.size == @allergens.size + @may_contain.size
+  claim every warning: Warning { result.has(warning) == @declares(warning) }
 
   as_warnings(@allergens, :contains) + as_warnings(@may_contain, :may_contain)
 }

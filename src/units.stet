@@ -34,14 +34,18 @@ fn Quantity.in_base_units(self) -> Positive {
   @amount.times(fraction.ratio(@unit.billionths, 1_000_000_000))
 }
 
-// Returns none if the weight that it takes isn't stated.
-pub fn Quantity.grams(self, stated: StatedWeights) -> Positive? {
-  claim (result is not none) == match @unit {
+pub spec fn can_weigh(unit: Unit, stated: StatedWeights) -> Bool {
+  match unit {
     :mg | :g | :kg | :oz | :lb => true
     :ml | :l | :tsp | :tbsp => stated.grams_per_ml is not none
     :piece => stated.grams_per_piece is not none
     :serving => stated.grams_per_serving is not none
   }
+}
+
+// Returns none if the weight that it takes isn't stated.
+pub fn Quantity.grams(self, stated: StatedWeights) -> Positive? {
+  claim (result is not none) == can_weigh(@unit, stated)
 
   size = @in_base_units()
   match @unit.dimension {
@@ -57,7 +61,7 @@ pub fn Quantity.grams(self, stated: StatedWeights) -> Positive? {
 pub fn Quantity.share_of(self, batch: Quantity, stated: StatedWeights) -> Fraction? {
   claim (result is not none)
     == (@unit.dimension == batch.unit.dimension
-      or (@grams(stated) is not none and batch.grams(stated) is not none))
+      or (can_weigh(@unit, stated) and can_weigh(batch.unit, stated)))
 
   if @unit.dimension == batch.unit.dimension {
     return @in_base_units().divided_by(batch.in_base_units())
