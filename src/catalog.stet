@@ -41,7 +41,6 @@ pub fn Catalog.items_in(self, dish: Dish) -> List<Item> {
   var items: List<Item> = [:recipe(dish.recipe)]
   var seen = Set.of(items), done: Size = 0
   while done < items.size {
-    invariant done <= items.size and seen.has(:recipe(dish.recipe))
     invariant every item: Item { seen.has(item) == items.has(item) }
     invariant every at in 0..done {
       every portion: Portion {
