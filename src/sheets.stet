@@ -20,7 +20,7 @@ pub data Sheet is Json {
   may_contain: List<Name> = [],
   per_100g: Nutrition,
   made_of: Composition? = none,
-}
+} where valid_from <= (valid_until else valid_from), "valid_until is before valid_from"
 
 // What a bought-in food, such as soy sauce, is made of by weight.
 pub type Composition = List<Component> where is_complete(it), "must add up to 100 percent"

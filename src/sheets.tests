@@ -31,6 +31,7 @@ test "a sheet that leaves something in doubt is refused" {
     (`"fat": 2,`, `"fat": 101,`),
     ("85.5", "85"),
     ("2027-01-10", "2027-02-30"),
+    ("2027-01-10", "2026-01-10"),
     ("Soy sauce", `Soy\nsauce`),
   )
   expect json.decode_strict<Sheet>(soy_sauce.replace(right, wrong)) fails json.Error { .. }
