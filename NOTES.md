@@ -1,9 +1,10 @@
 # Notes
 
 ## Open questions
-- SPEC.md gives no API for either server, so this program defines one. Do the real servers match it?
+- SPEC.md gives no API for either server, so README.md defines one, with no sign-in. Do the real servers match it?
 - If several sheets for an ingredient are valid on the packing date, does the newest replace the others? For now any of them may be what's packed, so the label covers them all.
 - Which spoons do the kitchens use? For now a teaspoon is 5 ml and a tablespoon 15 ml. Cups and fluid ounces differ too much between countries, and are refused.
+- Which country's labeling law applies? None is built in. An allergen is whatever a sheet calls it, so "soy" and "soya" are both listed.
 
 ## Rules that always hold
 1. If anything that may be packed has an allergen, even a substitute deep in a sauce, the label names it.
@@ -12,3 +13,19 @@
 4. An ingredient is listed once, with its combined weight, however many ways it gets into the dish.
 5. Whichever approved substitutes are packed, the weights and the nutrition are within the label's ranges.
 6. A blocked dish says why, and doesn't cost the other dishes their labels.
+
+## Other rules
+- A substitute has its own amount, and replaces a whole line. Each line is substituted independently of the others.
+- A substitute that isn't approved is neither fetched nor counted.
+- Weights are of what goes in, before cooking. A sauce that boils down says so in its `makes`.
+- A share of a batch needs no density if both are volumes.
+- A food whose sheet has `made_of` is listed as those components, which must add up to 100 percent. They need no sheets of their own: the allergens and nutrition are the food's.
+- Two ingredients are the same if their ids are. If their sheets disagree on the name, the one nearest to the dish is printed.
+- Ingredients are ordered by their greatest weight, then their least, then their names.
+- A sheet is valid on its first and its last day. One with no `valid_until` doesn't expire.
+- Allergens are matched without regard to case or surrounding spaces. One can be under both "Allergens" and "May contain".
+- A chain that reaches a recipe already shown for that allergen ends in "as above".
+- A range is rounded outward. A figure that's the same in every box is rounded to the nearest, and a trace prints as "under 0.1 g", never as 0.
+- A dish is also blocked by a recipe that contains itself, or a document that can't be fetched, is invalid or is about something else. One invalid sheet spoils its whole answer, whatever its dates.
+- Each document is asked for once in a run, with up to three attempts of 10 s. Redirects aren't followed.
+- Calls go in groups of 16, eight at a time. If none in a group is answered, the ones waiting behind it aren't made, and their dishes are blocked.
