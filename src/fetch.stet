@@ -3,48 +3,89 @@
 import tasks
 import time { Date }
 import ./catalog { Catalog }
-import ./recipes { Item, Menu, Recipe }
+import ./recipes { Dish, Item, Menu, Recipe }
 import ./servers { Servers }
 import ./sheets { Sheet }
 
 const max_calls_at_once = 8
 
-// If no call in a whole group is answered, the rest aren't made. Otherwise a server that hangs
-// would keep a planner waiting for the timeouts of hundreds of ingredients.
+// If no call in a whole group is answered, the rest are only made for the dishes that can still get
+// a label. Otherwise a server that hangs would keep a planner waiting for the timeouts of hundreds
+// of ingredients.
 const calls_per_group = 16
 
 type Fetched = recipe(Recipe) | sheets(ingredient: Text, List<Sheet>) | failed(servers.Failure)
 
+type Search { known: Catalog, asked: Set<Item> = Set() }
+
 // A failure is recorded and not passed on, so that it blocks only the dishes that need that item.
 pub fn catalog_for(apis: Servers, menu: Menu) -> Catalog {
-  var known = Catalog { packing_date: menu.packing_date }
-  var seen = Set.of(menu.dishes.map(dish => Item.recipe(dish.recipe)))
+  var search = Search { known: Catalog { packing_date: menu.packing_date } }
+  mentioned = search.follow(apis, menu.dishes)
+  if not search.asked.has_all(mentioned) {
+    search.finish_unblocked(apis, menu.dishes)
+    search.give_up_on_the_rest(menu.dishes)
+  }
+
+  search.known
+}
+
+// Fetches the recipes a level at a time, and then the sheets. Returns every item that it came
+// across, including any that it passed over.
+fn Search.follow(edit self, apis: Servers, dishes: [Dish]) -> Set<Item> {
+  var seen = Set.of(dishes.map(dish => Item.recipe(dish.recipe)))
   var wanted = seen.keys()
   while not wanted.is_empty() {
-    fetch_all(apis, edit known, wanted)
-    mentioned = Set.of(wanted.flat_map(item => known.portions_in(item)).map(portion => portion.of))
+    @fetch_while_answered(apis, wanted)
+    mentioned = Set.of(wanted.flat_map(item => @known.portions_in(item)).map(portion => portion.of))
     wanted = mentioned.difference(seen).keys().filter(item => item is :recipe(_))
     seen.add_all(mentioned)
   }
 
-  fetch_all(apis, edit known, seen.keys().filter(item => item is :ingredient(_)))
-  known
+  @fetch_while_answered(apis, seen.keys().filter(item => item is :ingredient(_)))
+  seen
 }
 
 // The items are all from one server.
-fn fetch_all(apis: Servers, edit known: Catalog, items: [Item]) {
-  date = known.packing_date
-  var is_down = false
+fn Search.fetch_while_answered(edit self, apis: Servers, items: [Item]) {
   for group in items.chunks(calls_per_group) {
-    if is_down {
-      for item in group { known.failures[item] = "its server had stopped answering" }
-      continue
-    }
-
-    answers = tasks.map(group, max_tasks: max_calls_at_once, item => fetch_item(apis, date, item))
-    is_down = answers.all(answer => answer is :failed(:no_answer(_)))
-    for at, answer in take answers { record(edit known, group[at], answer) }
+    if not @fetch_group(apis, group) { return }
   }
+}
+
+// The unanswered calls may all have been one dish's, so each of the others goes on until a call of
+// its own fails. It makes one at a time, which is all that it costs if the server really does hang.
+fn Search.finish_unblocked(edit self, apis: Servers, dishes: [Dish]) {
+  for group in dishes.chunks(calls_per_group) {
+    loop {
+      wanted = Set.of(group.filter_map(dish => @next_call_for(dish))).keys()
+      if wanted.is_empty() { break }
+      _ = @fetch_group(apis, wanted)
+    }
+  }
+}
+
+// This is none once the dish has all of its answers, or a call that it needs has failed.
+fn Search.next_call_for(self, dish: Dish) -> Item? {
+  items = @known.items_in(dish)
+  if items.any(item => @known.failures.has(item)) { return none }
+  items.first_where(item => not @asked.has(item))
+}
+
+fn Search.give_up_on_the_rest(edit self, dishes: [Dish]) {
+  for item in dishes.flat_map(dish => @known.items_in(dish)) {
+    if not @asked.has(item) { @known.failures[item] = "a server had stopped answering" }
+  }
+}
+
+// Returns whether any call was answered.
+fn Search.fetch_group(edit self, apis: Servers, group: [Item]) -> Bool {
+  date = @known.packing_date
+  answers = tasks.map(group, max_tasks: max_calls_at_once, item => fetch_item(apis, date, item))
+  is_answered = answers.any(answer => answer is not :failed(:no_answer(_)))
+  for at, answer in take answers { record(edit @known, group[at], answer) }
+  @asked.extend(group)
+  is_answered
 }
 
 fn fetch_item(apis: Servers, date: Date, item: Item) -> Fetched {

@@ -4,14 +4,21 @@ import server/scenarios {
   Behavior, CommandResult, FakeResponse, PeerRequest, Peers, peer_address, run_command, set_peer,
   set_peer_behavior, start_command,
 }
-import ./fixtures { recipe_of }
+import ./fixtures { day, for_two, recipe_of, sheet_of }
+import ./recipes { Menu }
 
 with scenarios
 
 const demo_files = embed "../demo/"
 const week_two: Str = embed "../test/2027-W02.txt"
 
-shared type FakeServers { documents: Map<Text, Text>, asked: List<Text> = [] }
+type Fault = dropped | stalled | busy | busy_once | missing | garbled
+
+shared type FakeServers {
+  documents: Map<Text, Text>,
+  faults: Map<Text, Fault> = Map(),  // By the id of a recipe or an ingredient.
+  asked: List<Text> = [],
+}
 
 FakeServers is Peers {
   fn respond(edit self, request: PeerRequest) -> FakeResponse {
@@ -20,7 +27,19 @@ FakeServers is Peers {
 
     path = request.route[1..].join("/")
     @asked.push(if request.query.get("on") is some(date) { "{path} on {date}" } else { path })
-    FakeResponse { body: @documents.get(path) else return FakeResponse { status: 404 } }
+    id = request.route[2]
+    match @faults.get(id) {
+      none => FakeResponse { body: @documents.get(path) else return FakeResponse { status: 404 } }
+      some(:dropped) => FakeResponse { status: 0 }
+      some(:stalled) => FakeResponse { status: 0, delay_ms: 20_000 }
+      some(:busy) => FakeResponse { status: 503, delay_ms: 1000 }
+      some(:busy_once) => {
+        _ = @faults.swap_remove(id)
+        FakeResponse { status: 503 }
+      }
+      some(:missing) => FakeResponse { status: 404 }
+      some(:garbled) => FakeResponse { body: "<html>" }
+    }
   }
 }
 
@@ -153,5 +172,82 @@ test "lost output is reported" {
     process = start_command("2027-W03")
     process.close_output()
     expect process.wait_for_exit(1m) == 4
+  })
+}
+
+// ## One dish's trouble doesn't cost another its label
+
+fn serve_menu(week: Str, dishes: [Text]) {
+  menu = Menu { week, packing_date: day("2027-01-11"), dishes: dishes.map(id => for_two(id)) }
+  Peers.documents["menus/{week}"] = json.encode(menu)
+}
+
+// Serves the sheets of its ingredients too. An item with a capital letter is a recipe.
+fn serve_recipe(id: Str, items: [Text]) {
+  var lines = List<Text>()
+  for item in items {
+    is_ingredient = item == item.lower_ascii()
+    lines.push(if is_ingredient { "1 g {item}" } else { "1 serving {item}" })
+    if is_ingredient {
+      sheet = json.encode(sheet_of(item, [item]))
+      Peers.documents["ingredients/{item}/sheets"] = `{"sheets": [` + sheet + "]\}"
+    }
+  }
+
+  recipe = recipe_of(id, "2 serving", lines.map(line => line[..]))
+  Peers.documents["recipes/{id}"] = json.encode(recipe)
+}
+
+fn numbered(stem: Str, count: Size) -> List<Text> { List.filled_by(count, at => "{stem}-{at}") }
+
+fn fail_calls(ids: [Text], fault: Fault) {
+  for id in ids { Peers.faults[id] = fault }
+}
+
+// What's printed for each dish.
+fn dishes_in(run: CommandResult) -> List<Text> {
+  run.stdout.split_text("\n\n")[1..].map(text => Text(text.trim_end()))
+}
+
+test "a dish keeps its label, however many of another's sheets get no answer" {
+  spices = numbered("spice", each(15, 16, 17, 40))
+  serve_menu("W", ["Curry", "Toast"])
+  serve_recipe("Curry", spices)
+  serve_recipe("Toast", ["bread"])
+  with_servers(() => {
+    toast = dishes_in(run_command("W"))[1]
+    fail_calls(spices, each(:dropped, :stalled))
+    run = run_command("W")
+    expect run.exit_code == 1 and dishes_in(run)[1] == toast
+    expect dishes_in(run)[0].count("couldn't be fetched") == spices.size
+  })
+}
+
+test "a recipe that was passed over for a blocked dish is fetched for one that needs it deeper" {
+  pastes = numbered("Paste", 16)
+  serve_menu("W", ["Curry", "Pie"])
+  serve_recipe("Curry", pastes + ["Stock"])
+  serve_recipe("Pie", ["Filling"])
+  serve_recipe("Filling", ["Gravy"])
+  serve_recipe("Gravy", ["Stock"])
+  serve_recipe("Stock", ["celery"])
+  fail_calls(pastes, :dropped)
+  with_servers(() => {
+    expect dishes_in(run_command("W"))[1].contains("\nAllergens: celery\n")
+  })
+}
+
+test "a server that hangs gets one group of calls, and then one for each other dish" {
+  dishes = numbered("Dish", 5)
+  serve_menu("W", dishes)
+  for dish in dishes {
+    spices = numbered("{dish.lower_ascii()}-spice", 20)
+    serve_recipe(dish, spices)
+    fail_calls(spices, :stalled)
+  }
+
+  with_servers(() => {
+    expect run_command("W").stdout.count("couldn't be fetched") == 100
+    expect Set.of(Peers.asked).count(call => call.starts_with("ingredients/")) == 16 + 4
   })
 }
