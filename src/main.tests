@@ -251,3 +251,15 @@ test "a server that hangs gets one group of calls, and then one for each other d
     expect Set.of(Peers.asked).count(call => call.starts_with("ingredients/")) == 16 + 4
   })
 }
+
+test "a dish still gets its retries after another has used many" {
+  spices = numbered("spice", 120)
+  serve_menu("W", ["Curry", "Toast"])
+  serve_recipe("Curry", spices)
+  serve_recipe("Toast", ["bread"])
+  fail_calls(spices, :busy)
+  fail_calls(["bread"], :busy_once)
+  with_servers(() => {
+    expect dishes_in(run_command("W"))[1].contains("\nAllergens: bread\n")
+  })
+}

@@ -18,7 +18,14 @@ pub fn from_settings() -> Servers {
 }
 
 fn client_for(url: Url) -> web.Client {
-  retry = web.Retry { max_attempts: 3, statuses: [429, 500, 502, 503, 504], time_limit: 35s }
+  retry = web.Retry {
+    max_attempts: 3,
+    statuses: [429, 500, 502, 503, 504],
+    time_limit: 35s,
+    // It's shared by all calls, so one dish's failures could use up another's retries.
+    budget: false,
+  }
+
   web.Client { site: web.site(url), timeout: 10s, retry }
 }
 
