@@ -1,5 +1,6 @@
 // These tests run the real main against fakes of the two servers, which serve the files in demo/.
 import json
+import random
 import server/scenarios {
   Behavior, CommandResult, FakeResponse, PeerRequest, Peers, peer_address, run_command, set_peer,
   set_peer_behavior, start_command,
@@ -261,5 +262,47 @@ test "a dish still gets its retries after another has used many" {
   fail_calls(["bread"], :busy_once)
   with_servers(() => {
     expect dishes_in(run_command("W"))[1].contains("\nAllergens: bread\n")
+  })
+}
+
+// Four dishes draw on the same sauces and foods. Calls fail in long runs, so that whole groups do.
+test "a dish loses its label only if one of its own documents fails" (seed: u64) {
+  var rng = random.new(seed)
+  (dishes, sauces, foods) = (numbered("Dish", 4), numbered("Sauce", 20), numbered("food", 40))
+  serve_menu("W", dishes)
+
+  var needs = Map.of(foods, food => (food, Set.of([food])))
+  for at, id in sauces + dishes {
+    // The first dish has enough sauces or foods to fill a group.
+    (sauce_count, food_count) = if id == dishes[0] {
+      [(17, 1), (1, 17)][rng.below(2)]
+    } else {
+      (rng.below(2), 2)
+    }
+
+    items = rng.sample(sauces.first_items(at), sauce_count) + rng.sample(foods, food_count)
+    serve_recipe(id, items)
+    needs[id] = Set.of([id] + items + items.flat_map(item => needs[item].keys()))
+  }
+
+  with_servers(() => {
+    healthy = run_command("W")
+    expect healthy.exit_code == 0
+
+    failing = needs[dishes[0]].keys()[rng.between(1, 2)..19]
+    fail_calls(failing, [Fault.dropped, :stalled, :busy][rng.below(3)])
+    fail_calls(rng.sample(needs.keys(), 2), Fault.all[rng.below(Fault.all.size)])
+    lost = Set.of(Peers.faults.filter((_, fault) => fault != :busy_once).keys())
+
+    run = run_command("W")
+    expect run.exit_code == 1 and dishes_in(run).size == dishes.size
+    for at, text in dishes_in(run) {
+      lacking = needs[dishes[at]].intersection(lost)
+      if lacking.is_empty() {
+        expect text == dishes_in(healthy)[at]
+      } else {
+        expect text.contains("==\nNO LABEL\n") and lacking.any(id => text.contains(" {id} "))
+      }
+    }
   })
 }
