@@ -1,206 +1,286 @@
-// Compares labels with a slow model that packs every possible box, one by one. The model has its
-// own types and arithmetic, and calls none of the program's code.
-import ./catalog { Catalog }
+// Compares labels with a slow model that packs every possible box, one by one. The model only reads
+// the documents' fields. It has its own arithmetic, and calls none of the program's code.
+import big { Nat }
 import ./contents { Range }
-import ./fixtures { catalog_of, day, for_two, recipe_of, sheet_of }
-import ./fraction
+import ./fixtures { catalog_of, day }
+import ./fraction { Fraction }
+import ./kitchens { Kitchen }
 import ./labels
-import ./sheets { Component, Sheet }
-import ./units { StatedWeights }
+import ./recipes { Item, Line, Portion, Recipe }
+import ./sheets { Nutrient, Presence, Sheet }
+import ./units { StatedWeights, Unit }
 
-// ## A small kitchen
+// ## Arithmetic
 
-// The dish serves three. It can use the sauce and the base, and the sauce can use the base.
-data Kitchen {
-  dish: [Row; 2],
-  sauce: [Row; 2],
-  base: Row,
-  sauce_unit: Scoop,
-  base_unit: Scoop,
-  has_two_suppliers: [Bool; 3],
-  flaw: Flaw?,
+// A fraction that's never reduced.
+data Amount { top: Nat, bottom: Nat }
+
+fn amount(top: Int, bottom: Int = 1) -> Amount {
+  Amount { top: Nat.from_u64(u64(top)), bottom: Nat.from_u64(u64(bottom)) }
 }
 
-data Row { usual: Pick, substitute: Pick?, is_approved: Bool }
-
-// It's the recipe that many levels down if there is one, and otherwise the food.
-data Pick { count: Count, scoop: Scoop, levels_down: Levels, food: Food }
-type Count = Int where 1 <= it <= 4
-type Levels = Int where 0 <= it <= 2
-
-// Everything weighs 2 g a milliliter and 4 g a piece, where that's stated.
-table Scoop | grams: Int {
-  g         | 1
-  tsp       | 10
-  piece     | 4
+fn given(number: Fraction) -> Amount {
+  Amount { top: number.numerator, bottom: number.denominator }
 }
 
-// Miso is a quarter salt.
-type Food = salt | miso | nuts
-type Flaw = expired(Food) | food_has_no_density(Food) | recipes_have_no_density
-
-const recipe_ids = ["Dish", "Sauce", "Base"]
-
-fn Kitchen.rows(self, level: Int) -> List<Row> {
-  match level {
-    0 => copy @dish[..]
-    1 => copy @sauce[..]
-    else => [@base]
-  }
+fn Amount.plus(self, other: Amount) -> Amount {
+  top = @top.mul(other.bottom).add(other.top.mul(@bottom))
+  Amount { top, bottom: @bottom.mul(other.bottom) }
 }
 
-// A batch of sauce or base is three of these.
-fn Kitchen.batch_unit(self, level: Int) -> Scoop {
-  if level == 1 { @sauce_unit } else { @base_unit }
+fn Amount.times(self, other: Amount) -> Amount {
+  Amount { top: @top.mul(other.top), bottom: @bottom.mul(other.bottom) }
 }
 
-fn Kitchen.suppliers(self, food: Food) -> List<Int> {
-  if @has_two_suppliers[Int(food)] { [1, 2] } else { [1] }
+fn Amount.over(self, other: Amount) -> Amount {
+  @times(Amount { top: other.bottom, bottom: other.top })
 }
 
-fn Pick.inner_level(self, level: Int) -> Int? {
-  if @levels_down > 0 and level + @levels_down <= 2 { level + @levels_down } else { none }
+fn Amount.compare(self, other: Amount) -> Int {
+  @top.mul(other.bottom).compare(other.top.mul(@bottom))
 }
 
-fn percent_fat(food: Food, supplier: Int) -> Int { 7 * Int(food) + 20 * supplier }
+// ## Reading the documents
 
-// ## The model
-
-// Weights are in these parts of a gram, so that every division comes out whole.
-const parts = 4_320_000
-
-data Packed { weights: [Int; 3] = [0; 3], fat: Int = 0, allergens: List<Text> = [] }
 data NoLabel {}
 
-fn every_batch(kitchen: Kitchen, level: Int) -> List<Packed> fails NoLabel {
-  var batches: List<Packed> = [Packed {}]
-  for row in kitchen.rows(level) {
-    var extras = every_packing(kitchen, level, row.usual)
-    if row.is_approved and row.substitute is some(pick) {
-      extras += every_packing(kitchen, level, pick)
+fn Kitchen.recipe(self, id: Str) -> Recipe {
+  @recipes.first_where(recipe => recipe.id == id) else fail NoLabel {}
+}
+
+fn Kitchen.sheets_for(self, food: Str) -> List<Sheet> {
+  date = day("2027-01-11")
+  valid = @sheets.filter(sheet => {
+    sheet.ingredient == food and sheet.valid_from <= date <= (sheet.valid_until else date)
+  })
+
+  if valid.is_empty() { fail NoLabel {} }
+  valid
+}
+
+fn permitted(line: Line) -> List<Portion> {
+  var portions: List<Portion> = [line.portion.value]
+  for substitute in line.substitutes {
+    if substitute.approved { portions.push(substitute.portion.value) }
+  }
+
+  portions
+}
+
+// One of the unit, in g, ml, pieces or servings.
+fn definition(unit: Unit) -> (Amount, Unit) {
+  match unit {
+    :mg => (amount(1, 1000), :g)
+    :kg => (amount(1000), :g)
+    :lb => (amount(45_359_237, 100_000), :g)
+    :oz => (amount(45_359_237, 16 * 100_000), :g)
+    :l => (amount(1000), :ml)
+    :tsp => (amount(5), :ml)
+    :tbsp => (amount(15), :ml)
+    :g | :ml | :piece | :serving => (amount(1), unit)
+  }
+}
+
+fn grams_in(unit: Unit, stated: StatedWeights) -> Amount {
+  (size, base) = definition(unit)
+  weight = match base {
+    :ml => stated.grams_per_ml
+    :piece => stated.grams_per_piece
+    :serving => stated.grams_per_serving
+    else => return size
+  }
+
+  size.times(given(weight else fail NoLabel {}))
+}
+
+// ## Packing every box
+
+type Part = food(Text) | nutrient(Nutrient)
+type Packed = Map<Part, Amount>
+
+fn add_to(edit box: Packed, part: Part, extra: Amount) {
+  box[part] = extra.plus(box.get(part) else amount(0))
+}
+
+fn Kitchen.every_box(self) -> List<Packed> {
+  @every_packing(amount(@dish.servings), :serving, :recipe(@dish.recipe), [])
+}
+
+// `inside` has the recipes that this portion is going into.
+fn Kitchen.every_packing(
+  self,
+  count: Amount,
+  unit: Unit,
+  item: Item,
+  inside: [Item],
+) -> List<Packed> fails NoLabel {
+  match item {
+    :ingredient(id) => @sheets_for(id)
+      .map(sheet => delivered(sheet, count.times(grams_in(unit, sheet.stated.value))))
+    :recipe(_) if inside.has(item) => fail NoLabel {}
+    :recipe(id) => {
+      recipe = @recipe(id)
+      batches = count.times(batches_in(unit, recipe))
+      var boxes: List<Packed> = [Map()]
+      for line in recipe.lines {
+        extras = permitted(line).flat_map(portion => {
+          @every_packing(
+            batches.times(given(portion.amount)),
+            portion.unit,
+            portion.of,
+            inside + [item],
+          )
+        })
+
+        boxes = boxes.flat_map(box => extras.map(extra => together(box, extra)))
+      }
+
+      boxes
     }
-
-    batches = batches.flat_map(batch => extras.map(extra => together(batch, extra)))
-  }
-
-  batches
-}
-
-fn together(take total: Packed, extra: Packed) -> Packed {
-  for food in 0..3 { total.weights[food] += extra.weights[food] }
-  total.fat += extra.fat
-  total.allergens += extra.allergens
-  total
-}
-
-fn every_packing(kitchen: Kitchen, level: Int, pick: Pick) -> List<Packed> fails NoLabel {
-  inner = pick.inner_level(level) else return every_delivery(kitchen, pick)
-  unit = kitchen.batch_unit(inner)
-  if kitchen.flaw == :recipes_have_no_density and (pick.scoop == :tsp) != (unit == :tsp) {
-    fail NoLabel {}
-  }
-
-  used = pick.count * pick.scoop.grams
-  made = 3 * unit.grams
-  var shares = every_batch(kitchen, inner)
-  for edit share in shares {
-    for edit weight in share.weights { weight = weight * used / made }
-    share.fat = share.fat * used / made
-  }
-
-  shares
-}
-
-fn every_delivery(kitchen: Kitchen, pick: Pick) -> List<Packed> {
-  if kitchen.flaw == :expired(pick.food) { fail NoLabel {} }
-  if kitchen.flaw == :food_has_no_density(pick.food) and pick.scoop == :tsp { fail NoLabel {} }
-
-  weight = pick.count * pick.scoop.grams * parts
-  weights = match pick.food {
-    :salt => [weight, 0, 0]
-    :miso => [weight / 4, weight * 3 / 4, 0]
-    :nuts => [0, 0, weight]
-  }
-
-  kitchen.suppliers(pick.food).map(supplier => Packed {
-    weights,
-    fat: weight * percent_fat(pick.food, supplier) / 100,
-    allergens: ["{pick.food.name} {supplier}"],
-  })
-}
-
-// ## The same kitchen as documents
-
-fn stated_weights(has_density: Bool) -> StatedWeights {
-  StatedWeights {
-    grams_per_ml: if has_density { fraction.whole(2) } else { none },
-    grams_per_piece: fraction.whole(4),
   }
 }
 
-fn Pick.written(self, level: Int) -> Text {
-  id = if @inner_level(level) is some(inner) { recipe_ids[inner] } else { @food.name }
-  "{@count} {@scoop.name} {id}"
-}
-
-fn Row.written(self, level: Int) -> Text {
-  substitute = @substitute else return @usual.written(level)
-  approval = if @is_approved { "" } else { "unapproved " }
-  "{@usual.written(level)} or {approval}{substitute.written(level)}"
-}
-
-fn Kitchen.sheet(self, food: Food, supplier: Int) -> Sheet {
-  stated = stated_weights(@flaw != :food_has_no_density(food))
-  var sheet = sheet_of(food.name, ["{food.name} {supplier}"], stated)
-  sheet.per_100g.fat = fraction.whole(u64(percent_fat(food, supplier)))
-  if @flaw == :expired(food) { sheet.valid_until = day("2027-01-10") }
-  if food == :miso {
-    sheet.made_of = [
-      Component { ingredient: "miso", name: "miso", percent: fraction.whole(75) },
-      Component { ingredient: "salt", name: "sea salt", percent: fraction.whole(25) },
-    ]
+fn batches_in(unit: Unit, recipe: Recipe) -> Amount {
+  (used, made) = (definition(unit), definition(recipe.makes.unit))
+  stated = recipe.stated.value
+  in_batch_units = if used.1 == made.1 {
+    used.0.over(made.0)
+  } else {
+    grams_in(unit, stated).over(grams_in(recipe.makes.unit, stated))
   }
 
-  sheet
+  in_batch_units.over(given(recipe.makes.amount))
 }
 
-fn Kitchen.documents(self) -> Catalog {
-  stated = stated_weights(@flaw != :recipes_have_no_density)
-  all_recipes = List.filled_by(3, level => {
-    unit = if level == 0 { "serving" } else { @batch_unit(level).name }
-    lines = @rows(level).map(row => row.written(level))
-    recipe_of(recipe_ids[level], "3 {unit}", lines.map(line => line[..]), stated)
-  })
-
-  all_sheets = Food.all.flat_map(food => @suppliers(food).map(supplier => @sheet(food, supplier)))
-  catalog_of(all_recipes, all_sheets)
+fn together(take box: Packed, extra: Packed) -> Packed {
+  for part, size in extra { add_to(edit box, part, size) }
+  box
 }
 
-fn spread(amounts: [Int], servings: u64) -> Range {
-  in_order = amounts.sorted()
-  Range {
-    low: fraction.ratio(u64(in_order[0]), parts * servings),
-    high: fraction.ratio(u64(in_order[in_order.size - 1]), parts * servings),
+fn delivered(sheet: Sheet, grams: Amount) -> Packed {
+  var per_100g: List<(Part, Fraction)> = [
+    (:nutrient(:energy), sheet.per_100g.energy_kcal),
+    (:nutrient(:fat), sheet.per_100g.fat),
+    (:nutrient(:saturates), sheet.per_100g.saturates),
+    (:nutrient(:carbohydrate), sheet.per_100g.carbohydrate),
+    (:nutrient(:sugars), sheet.per_100g.sugars),
+    (:nutrient(:protein), sheet.per_100g.protein),
+    (:nutrient(:salt), sheet.per_100g.salt),
+  ]
+  for part in sheet.made_of else [] { per_100g.push((:food(part.ingredient), part.percent)) }
+
+  var box: Packed = Map()
+  if sheet.made_of is none { box[:food(sheet.ingredient)] = grams }
+  for (part, size) in per_100g {
+    add_to(edit box, part, grams.times(given(size)).over(amount(100)))
+  }
+
+  box
+}
+
+data Spread { least: Amount, most: Amount }
+
+// How much of this each person gets, in the boxes that have the least and the most.
+fn spread(boxes: [Packed], part: Part, people: Int = 1) -> Spread {
+  shares = boxes.map(box => (box.get(part) else amount(0)).over(amount(people)))
+  var found = Spread { least: shares[0], most: shares[0] }
+  for share in shares {
+    if share.compare(found.least) < 0 { found.least = share }
+    if share.compare(found.most) > 0 { found.most = share }
+  }
+
+  found
+}
+
+fn Spread.matches(self, range: Range) -> Bool {
+  @least.compare(given(range.low)) == 0 and @most.compare(given(range.high)) == 0
+}
+
+fn foods_in(boxes: [Packed]) -> List<Text> {
+  parts = Set.of(boxes.flat_map(box => box.keys())).keys()
+  parts.filter_map(part => if part is :food(id) { some(Text(id)) } else { none }).sorted()
+}
+
+// ## Following every route
+
+// One way from the dish down to a sheet. The steps are worded as in a chain.
+data Route { steps: List<Text>, sheet: Sheet }
+
+// This is only for a dish that has a label.
+fn Kitchen.every_route(self) -> List<Route> {
+  dish: Item = :recipe(@dish.recipe)
+  @routes_from(dish, [@name_of(dish)])
+}
+
+fn Kitchen.routes_from(self, item: Item, steps: [Text]) -> List<Route> fails NoLabel {
+  match item {
+    :ingredient(id) => @sheets_for(id).map(sheet => Route { steps, sheet })
+    :recipe(id) => @recipe(id).lines.flat_map(line => permitted(line).flat_map(portion => {
+      usual = line.portion.value.of
+      note = if portion.of == usual { "" } else { " (instead of {@name_of(usual)})" }
+      @routes_from(portion.of, steps + ["{@name_of(portion.of)}{note}"])
+    }))
   }
 }
 
-test "a label says exactly what packing every possible box shows" (kitchen: Kitchen) {
-  outcome = labels.for_dish(kitchen.documents(), for_two("Dish"))
-  batches = every_batch(kitchen, 0) catch NoLabel {} {
+fn Kitchen.name_of(self, item: Item) -> Text {
+  match item {
+    :ingredient(id) => @sheets_for(id)[0].name
+    :recipe(id) => @recipe(id).name
+  }
+}
+
+fn Route.allergens(self, presence: Presence) -> List<Text> {
+  written = if presence == :contains { @sheet.allergens } else { @sheet.may_contain }
+  written.map(word => word.trim().lower_ascii())
+}
+
+fn allergens_along(routes: [Route], presence: Presence) -> List<Text> {
+  Set.of(routes.flat_map(route => route.allergens(presence))).keys().sorted()
+}
+
+// ## The comparisons
+
+test "a label says exactly what packing every possible box shows" (seed: u64) {
+  kitchen = kitchens.from_seed(seed)
+  outcome = labels.for_dish(catalog_of(kitchen.recipes, kitchen.sheets), kitchen.dish)
+  boxes = kitchen.every_box() catch NoLabel {} {
     expect outcome is :blocked(_)
     return
   }
 
   :labeled(label) = outcome else panic("the model has a label, and the program doesn't")
-  expect label.allergens.map(found => found.warning.allergen)
-    == Set.of(batches.flat_map(batch => batch.allergens)).keys().sorted()
-  expect label.allergens.all(found => found.chains.any(chain => chain.source is :sheet(_, _)))
-  expect label.per_serving.has((:fat, spread(batches.map(batch => batch.fat), 3)))
+  expect label.ingredients.map(listed => listed.id).sorted() == foods_in(boxes)
+  for listed in label.ingredients { expect spread(boxes, :food(listed.id)).matches(listed.grams) }
 
-  present = Food.all.filter(food => batches.any(batch => batch.weights[Int(food)] > 0))
-  expect label.ingredients.size == present.size
-  for food in present {
-    expect label.ingredients.first_where(listed => listed.id == food.name)?.grams
-      == spread(batches.map(batch => 2 * batch.weights[Int(food)]), 3)
+  expect label.per_serving.map(row => row.0) == Nutrient.all
+  for (nutrient, range) in label.per_serving {
+    expect spread(boxes, :nutrient(nutrient), kitchen.dish.servings).matches(range)
   }
+
+  routes = kitchen.every_route()
+  for presence in Presence.all {
+    listed = label.allergens.filter(found => found.warning.presence == presence)
+    expect listed.map(found => found.warning.allergen) == allergens_along(routes, presence)
+  }
+
+  expect label.allergens.all(found => found.chains.any(chain => chain.source is :sheet(_, _)))
+}
+
+// Without this, the comparisons could pass because every dish was blocked, or simple.
+test "the kitchens have blocked dishes, deep routes and substitutes inside substitutes" {
+  var blocked = 0, deep = 0, nested = 0
+  for seed in 0..100 {
+    kitchen = kitchens.from_seed(u64(seed))
+    _ = kitchen.every_box() catch NoLabel {} {
+      blocked += 1
+      continue
+    }
+
+    routes = kitchen.every_route().filter(route => not route.sheet.may_contain.is_empty())
+    if routes.any(route => route.steps.size == 5) { deep += 1 }
+    if routes.any(route => route.steps.count(step => step.contains("instead")) > 1) { nested += 1 }
+  }
+
+  expect 10 <= blocked <= 40 and deep >= 5 and nested >= 20
 }
