@@ -20,7 +20,7 @@
 - Weights are of what goes in, before cooking. A sauce that boils down says so in its `makes`.
 - A share of a batch needs no density if both are volumes.
 - A food whose sheet has `made_of` is listed as those components, which must add up to 100 percent. They need no sheets of their own: the allergens and nutrition are the food's.
-- Two ingredients are the same if their ids are. If their sheets disagree on the name, the one nearest to the dish is printed.
+- Two ingredients are the same if their ids are. If their sheets disagree on the name, the one nearest to the dish is printed, or the first in the recipes' order if several are as near.
 - Ingredients are ordered by their greatest weight, then their least, then their names.
 - A sheet is valid on its first and its last day. One with no `valid_until` doesn't expire.
 - Allergens are matched without regard to case or surrounding spaces. One can be under both "Allergens" and "May contain".

@@ -7,6 +7,7 @@ import ./fraction { Fraction }
 import ./kitchens { Kitchen }
 import ./labels
 import ./recipes { Item, Line, Portion, Recipe }
+import ./report
 import ./sheets { Nutrient, Presence, Sheet }
 import ./units { StatedWeights, Unit }
 
@@ -239,6 +240,126 @@ fn allergens_along(routes: [Route], presence: Presence) -> List<Text> {
   Set.of(routes.flat_map(route => route.allergens(presence))).keys().sorted()
 }
 
+// The name that the first of the shortest routes gives this food.
+fn nearest_name(routes: [Route], food: Str) -> Text {
+  for route in routes.sorted_by(route => route.steps.size) {
+    if route.sheet.made_of is some(parts) {
+      if parts.first_where(part => part.ingredient == food) is some(part) { return part.name }
+    } else if route.sheet.ingredient == food {
+      return route.sheet.name
+    }
+  }
+
+  panic("each food in a box comes by some route")
+}
+
+// ## What should be printed
+
+fn decimal(digits: Nat, places: Int) -> Text {
+  text = digits.decimal().pad_start(places + 1, '0')
+  if places == 0 { text } else { "{text[..text.size - places]}.{text[text.size - places..]}" }
+}
+
+fn Amount.floor(self) -> Nat { @top.div_rem(@bottom)?.quotient else panic("divided by 0") }
+
+fn Amount.ceiling(self) -> Nat {
+  if @floor().mul(@bottom) == @top { @floor() } else { @plus(amount(1)).floor() }
+}
+
+fn Spread.figure(self, places: Int) -> Text {
+  scale = amount(10.pow(places))
+  (least, most) = (@least.times(scale), @most.times(scale))
+  if least.compare(most) < 0 {
+    return "{decimal(least.floor(), places)} to {decimal(most.ceiling(), places)}"
+  }
+
+  nearest = most.plus(amount(1, 2)).floor()
+  if nearest.is_zero() and not most.top.is_zero() {
+    return "under {decimal(Nat.from_u64(1), places)}"
+  }
+
+  decimal(nearest, places)
+}
+
+data Listed { name: Text, grams: Spread }
+
+fn ingredient_rows(boxes: [Packed], routes: [Route]) -> List<Text> {
+  rows = foods_in(boxes)
+    .map(food => Listed { name: nearest_name(routes, food), grams: spread(boxes, :food(food)) })
+  in_order = rows.sorted_by(
+    row => (
+      rows.count(other => other.grams.most.compare(row.grams.most) > 0),
+      rows.count(other => other.grams.least.compare(row.grams.least) > 0),
+      row.name[..],
+    )
+  )
+  in_order.map(row => "{row.name} {row.grams.figure(1)} g")
+}
+
+fn nutrition_rows(boxes: [Packed], servings: Int) -> List<Text> {
+  rows: List<(Str, Nutrient, Int, Str)> = [
+    ("Energy", :energy, 0, "kcal"),
+    ("Fat", :fat, 1, "g"),
+    ("of which saturates", :saturates, 1, "g"),
+    ("Carbohydrate", :carbohydrate, 1, "g"),
+    ("of which sugars", :sugars, 1, "g"),
+    ("Protein", :protein, 1, "g"),
+    ("Salt", :salt, 2, "g"),
+  ]
+  rows.map(((title, nutrient, places, unit)) => {
+    "{title} {spread(boxes, :nutrient(nutrient), servings).figure(places)} {unit}"
+  })
+}
+
+// ## Reading what was printed
+
+// This is none if the dish is blocked.
+fn Kitchen.printed_label(self) -> Text? {
+  known = catalog_of(@recipes, @sheets)
+  outcome = labels.for_dish(known, @dish)
+  if outcome is :labeled(_) { report.dish_text(known, @dish, outcome) } else { none }
+}
+
+// The lines that are indented below this heading, moved out by one level.
+fn below(text: Str, heading: Str) -> Text {
+  lines = text.lines()
+  expect lines.count(line => line == heading) == 1
+
+  var section = ""
+  for line in lines[(lines.find(heading) else panic("it's there")) + 1..] {
+    section += "{line.strip_prefix("  ") else break}\n"
+  }
+
+  section
+}
+
+fn rows_below(text: Str, heading: Str) -> List<Text> {
+  below(text, heading).lines().map(line => line.words().list().join(" "))
+}
+
+// Replaces each "as above" with all the ways that the chains above it go on from that recipe.
+fn spelled_out(chains: [Str]) -> List<Text> {
+  var whole = List<Text>()
+  for chain in chains {
+    start = chain.strip_suffix(" > as above") else {
+      whole.push(chain)
+      continue
+    }
+
+    recipe = (start.cut_last('>').1 else panic("the dish can't be above")).cut('(').0.trim()
+    endings = Set.of(whole.filter_map(above => ending_after(above, recipe))).keys()
+    expect not endings.is_empty()
+    whole += endings.map(ending => "{start} > {ending}")
+  }
+
+  whole
+}
+
+fn ending_after(chain: Str, recipe: Str) -> Text? {
+  rest = try chain.cut_text("> {recipe} ").1
+  try rest.cut_text("> ").1
+}
+
 // ## The comparisons
 
 test "a label says exactly what packing every possible box shows" (seed: u64) {
@@ -265,6 +386,36 @@ test "a label says exactly what packing every possible box shows" (seed: u64) {
   }
 
   expect label.allergens.all(found => found.chains.any(chain => chain.source is :sheet(_, _)))
+}
+
+test "the printed names, order and figures are the model's" (seed: u64) {
+  kitchen = kitchens.from_seed(seed)
+  text = kitchen.printed_label() else return
+  boxes = kitchen.every_box()
+  expect rows_below(text, "Ingredients in the box, by weight:")
+    == ingredient_rows(boxes, kitchen.every_route())
+  expect rows_below(text, "Nutrition per serving:") == nutrition_rows(boxes, kitchen.dish.servings)
+}
+
+test "each allergen is printed with every route that brings it in, and no other" (seed: u64) {
+  kitchen = kitchens.from_seed(seed)
+  text = kitchen.printed_label() else return
+  routes = kitchen.every_route()
+  for (presence, title) in [(Presence.contains, "Allergens"), (:may_contain, "May contain")] {
+    allergens = allergens_along(routes, presence)
+    summary = if allergens.is_empty() { "none declared" } else { allergens.join(", ") }
+    section = below(text, "{title}: {summary}")
+    headings = section.lines().filter(line => not line.starts_with(" "))
+    expect headings.map(line => Text(line)) == allergens
+
+    for allergen in allergens {
+      chains = routes.filter(route => route.allergens(presence).has(allergen)).map(route => {
+        "{route.steps.join(" > ")} [{route.sheet.supplier}, sheet {route.sheet.id}]"
+      })
+
+      expect spelled_out(below(section, allergen).lines()) == Set.of(chains).keys()
+    }
+  }
 }
 
 // Without this, the comparisons could pass because every dish was blocked, or simple.

@@ -47,6 +47,31 @@ test "a whole label" {
     """
 }
 
+test "substitutes' allergens and traces are printed, even from inside another substitute" {
+  known = catalog_of(
+    [
+      recipe_of("Bowl", "2 serving", ["9 g oil or 9 g ghee or 9 g Pesto"]),
+      recipe_of("Pesto", "1 kg", ["1 g oil or 1 g cashews"]),
+    ],
+    [
+      sheet_of("oil"),
+      Sheet { ..sheet_of("ghee"), may_contain: ["Soy"] },
+      Sheet { ..sheet_of("cashews", ["Tree nuts"]), may_contain: ["Peanuts"] },
+    ],
+  )
+  expect printed(known, "Bowl").ends_with("""
+    Allergens: tree nuts
+      tree nuts
+        Bowl > Pesto (instead of oil) > cashews (instead of oil) [Acme, sheet cashews-1]
+    May contain: peanuts, soy
+      peanuts
+        Bowl > Pesto (instead of oil) > cashews (instead of oil) [Acme, sheet cashews-1]
+      soy
+        Bowl > ghee (instead of oil) [Acme, sheet ghee-1]
+
+    """)
+}
+
 test "a blocked dish shows each reason once, and no part of a label" {
   known = catalog_of(
     [
