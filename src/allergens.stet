@@ -3,7 +3,7 @@ import graph
 import ./catalog { Catalog }
 import ./names { Id, Name }
 import ./recipes { Dish, Item }
-import ./rules { carries, may_be_packed }
+import ./rules { carries, needs_warning }
 import ./sheets { Warning }
 
 pub data Allergen { warning: Warning, chains: List<Chain> }
@@ -16,12 +16,10 @@ pub data Link { item: Item, instead_of: Item? = none }
 // every route in few lines, though the routes can double with each level of recipes.
 pub type Source = sheet(id: Id, supplier: Name) | earlier_chain
 
-// Whether the list has every warning of everything that may be packed.
+// Whether the list has every warning of everything that may be packed, and no other.
 pub spec fn lists_all(known: Catalog, dish: Dish, listed: [Allergen]) -> Bool {
-  every item: Item, warning: Warning {
-    if may_be_packed(known, dish, item) and carries(known, item, warning) {
-      any allergen in listed { allergen.warning == warning }
-    }
+  every warning: Warning {
+    needs_warning(known, dish, warning) == any allergen in listed { allergen.warning == warning }
   }
 }
 
@@ -39,10 +37,8 @@ pub fn of_dish(known: Catalog, dish: Dish) -> List<Allergen> {
 }
 
 fn warnings_for(known: Catalog, items: [Item]) -> List<Warning> {
-  claim every item in items {
-    every warning: Warning {
-      if carries(known, item, warning) { result.has(warning) }
-    }
+  claim every warning: Warning {
+    result.has(warning) == any item in items { carries(known, item, warning) }
   }
 
   declared = items.flat_map(item => warnings_of(known, item))
@@ -50,9 +46,7 @@ fn warnings_for(known: Catalog, items: [Item]) -> List<Warning> {
 }
 
 fn warnings_of(known: Catalog, item: Item) -> List<Warning> {
-  claim every warning: Warning {
-    if carries(known, item, warning) { result.has(warning) }
-  }
+  claim every warning: Warning { result.has(warning) == carries(known, item, warning) }
 
   known.valid_sheets(item).flat_map(sheet => sheet.warnings())
 }

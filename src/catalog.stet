@@ -34,20 +34,21 @@ pub fn Catalog.portions_in(self, item: Item) -> List<Portion> {
 
 // The dish's recipe and all that may go into it at any depth, each once and nearest first.
 pub fn Catalog.items_in(self, dish: Dish) -> List<Item> {
-  claim every item: Item {
-    if may_be_packed(self, dish, item) { result.has(item) }
-  }
+  claim every item: Item { result.has(item) == may_be_packed(self, dish, item) }
 
+  proof rules.the_dish_is_packed(self, dish)
   var items: List<Item> = [:recipe(dish.recipe)]
   var seen = Set.of(items), done: Size = 0
   while done < items.size {
     invariant every item: Item { seen.has(item) == items.has(item) }
+    invariant every item in items { may_be_packed(self, dish, item) }
     invariant every at in 0..done {
       every portion: Portion {
         if goes_into(self, items[at], portion) { seen.has(portion.of) }
       }
     }
 
+    proof rules.its_portions_are_packed(self, dish, items[done])
     items.append(newly_seen(edit seen, @portions_in(items[done])))
     done += 1
   }
@@ -59,6 +60,10 @@ pub fn Catalog.items_in(self, dish: Dish) -> List<Item> {
 // Adds the portions' items to `seen`, and returns those that weren't there yet.
 fn newly_seen(edit seen: Set<Item>, portions: [Portion]) -> List<Item> {
   claim every portion in portions { seen.has(portion.of) }
+  claim every item in result {
+    any portion in portions { portion.of == item }
+  }
+
   claim every item: Item { seen.has(item) == ((old seen).has(item) or result.has(item)) }
 
   var added = List<Item>()

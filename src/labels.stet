@@ -26,7 +26,7 @@ pub spec fn has_no_repeats(listed: [Ingredient]) -> Bool {
 pub data Ingredient { id: Text, name: Name, grams: Range }
 
 pub fn for_dish(known: Catalog, dish: Dish) -> Outcome {
-  // No allergen of anything that may be packed is left off.
+  // No allergen of anything that may be packed is left off, and none is made up.
   claim if result is :labeled(label) { allergens.lists_all(known, dish, label.allergens) }
 
   // There's no label if a sheet, a recipe, a density or the weight of a piece is missing.

@@ -20,8 +20,11 @@ spec fn is_route(known: Catalog, dish: Dish, route: [Portion], end: Item) -> Boo
   last.of == end and goes_into(known, outer, last) and is_route(known, dish, before, outer)
 }
 
+// Unlike a List, this can be any length.
+spec data Route { portions: List<Portion> }
+
 pub spec fn may_be_packed(known: Catalog, dish: Dish, item: Item) -> Bool {
-  any route: List<Portion> { is_route(known, dish, route, item) }
+  any route: Route { is_route(known, dish, route.portions, item) }
 }
 
 // Whether this is one of the item's sheets, and the packing date is within its dates.
@@ -62,6 +65,13 @@ pub spec fn carries(known: Catalog, item: Item, warning: Warning) -> Bool {
   any sheet: Sheet { applies(known, item, sheet) and sheet.declares(warning) }
 }
 
+// Whether anything that may be packed in the dish gives this warning.
+pub spec fn needs_warning(known: Catalog, dish: Dish, warning: Warning) -> Bool {
+  any item: Item {
+    may_be_packed(known, dish, item) and carries(known, item, warning)
+  }
+}
+
 // Whether all that goes into these items is among them too.
 pub spec fn is_closed(known: Catalog, items: [Item]) -> Bool {
   every outer in items {
@@ -77,10 +87,10 @@ pub proof fn nothing_is_missed(known: Catalog, dish: Dish, items: [Item]) {
     if may_be_packed(known, dish, item) { items.has(item) }
   }
 
-  prove every route: List<Portion>, end: Item {
-    if is_route(known, dish, route, end) { items.has(end) }
+  prove every route: Route, end: Item {
+    if is_route(known, dish, route.portions, end) { items.has(end) }
   } by {
-    route_stays_within(known, dish, items, route, end)
+    route_stays_within(known, dish, items, route.portions, end)
   }
 }
 
@@ -100,4 +110,30 @@ proof fn route_stays_within(
     before = route[..route.size - 1]
     route_stays_within(known, dish, items, before, before.last()?.of else :recipe(dish.recipe))
   }
+}
+
+pub proof fn the_dish_is_packed(known: Catalog, dish: Dish) {
+  claim may_be_packed(known, dish, :recipe(dish.recipe))
+
+  end_is_packed(known, dish, Route { portions: [] }, :recipe(dish.recipe))
+}
+
+pub proof fn its_portions_are_packed(known: Catalog, dish: Dish, outer: Item) {
+  require may_be_packed(known, dish, outer)
+  claim every portion: Portion {
+    if goes_into(known, outer, portion) { may_be_packed(known, dish, portion.of) }
+  }
+
+  prove every route: Route, portion: Portion {
+    if is_route(known, dish, route.portions, outer) and goes_into(known, outer, portion) {
+      may_be_packed(known, dish, portion.of)
+    }
+  } by {
+    end_is_packed(known, dish, Route { portions: route.portions + [portion] }, portion.of)
+  }
+}
+
+proof fn end_is_packed(known: Catalog, dish: Dish, route: Route, end: Item) {
+  require is_route(known, dish, route.portions, end)
+  claim may_be_packed(known, dish, end)
 }
