@@ -33,6 +33,16 @@ pub fn for_dish(known: Catalog, dish: Dish) -> Outcome {
   claim if result is :labeled(_) { rules.is_fully_documented(known, dish) }
   claim if result is :labeled(_) { rules.is_documented(known, dish.portion()) }
 
+  // A blocked dish has a reason, and each is a fault in one of its own documents.
+  // - Finding cycles is only tested.
+  claim if result is :blocked(reasons) {
+    reasons.size > 0 and every reason in reasons { problems.is_real(known, dish, reason) }
+  }
+
+  claim if result is :blocked(reasons) and reasons.any(reason => reason is :cycle(_)) {
+    known.cooking_order(dish) is :cycle(_)
+  }
+
   found = problems.find(known, dish)
   if not found.is_empty() { return :blocked(found) }
 

@@ -2,7 +2,7 @@
 import ./catalog { Catalog }
 import ./names { Id }
 import ./recipes { Dish, Item, Portion }
-import ./rules { goes_into, is_documented, is_fully_documented }
+import ./rules { goes_into, is_documented, is_fully_documented, is_lacking, may_be_packed }
 import ./units { Dimension }
 
 pub type Problem =
@@ -17,9 +17,23 @@ pub type Gap =
   | not_stated_by_sheet(sheet: Id, Dimension)
   | not_stated_by_recipe(Dimension)
 
+// Whether a problem with a portion is about this dish, and that portion does lack something. This
+// says nothing about a cycle.
+pub spec fn is_real(known: Catalog, dish: Dish, problem: Problem) -> Bool {
+  match problem {
+    :unusable(portion, none, _) => dish.is_portion(portion) and is_lacking(known, portion)
+    :unusable(portion, some(id), _) => may_be_packed(known, dish, :recipe(id))
+      and goes_into(known, :recipe(id), portion)
+      and is_lacking(known, portion)
+    :cycle(_) => true
+  }
+}
+
 pub fn find(known: Catalog, dish: Dish) -> List<Problem> {
   claim if result.is_empty() { is_fully_documented(known, dish) }
   claim if result.is_empty() { is_documented(known, dish.portion()) }
+  claim every problem in result { is_real(known, dish, problem) }
+  claim result.any(problem => problem is :cycle(_)) == (known.cooking_order(dish) is :cycle(_))
 
   var found = problems_with(known, dish.portion(), none)
   found.append(known.items_in(dish).flat_map(item => problems_in(known, item)))
@@ -32,6 +46,13 @@ fn problems_in(known: Catalog, item: Item) -> List<Problem> {
     if result.is_empty() and goes_into(known, item, portion) { is_documented(known, portion) }
   }
 
+  claim every problem in result {
+    problem is :unusable(portion, some(id), _)
+      and item == :recipe(id)
+      and goes_into(known, item, portion)
+      and is_lacking(known, portion)
+  }
+
   :recipe(id) = item else return []
   known.portions_in(item).flat_map(portion => problems_with(known, portion, id))
 }
@@ -41,7 +62,7 @@ fn problems_with(known: Catalog, portion: Portion, used_in: Id?) -> List<Problem
 }
 
 fn gaps(known: Catalog, portion: Portion) -> List<Gap> {
-  claim result.is_empty() == (is_documented(known, portion) and not known.failures.has(portion.of))
+  claim result.is_empty() == not is_lacking(known, portion)
 
   if known.failures.get(portion.of) is some(reason) { return [:not_fetched(reason)] }
   match portion.of {

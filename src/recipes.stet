@@ -31,7 +31,16 @@ pub type Item = recipe(Id) | ingredient(Id)
 
 pub fn Portion.quantity(self) -> Quantity { Quantity { amount: @amount, unit: @unit } }
 
+// Whether this portion is the whole box.
+pub spec fn Dish.is_portion(self, portion: Portion) -> Bool {
+  portion.of == :recipe(@recipe)
+    and portion.unit == :serving
+    and portion.amount.is_ratio(@servings, 1)
+}
+
 pub fn Dish.portion(self) -> Portion {
+  claim @is_portion(result)
+
   Portion { amount: fraction.whole(u64(@servings)), unit: :serving, of: :recipe(@recipe) }
 }
 

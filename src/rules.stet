@@ -60,6 +60,11 @@ pub spec fn is_fully_documented(known: Catalog, dish: Dish) -> Bool {
   }
 }
 
+// Whether the portion isn't documented, or its document couldn't be fetched.
+pub spec fn is_lacking(known: Catalog, portion: Portion) -> Bool {
+  not is_documented(known, portion) or known.failures.has(portion.of)
+}
+
 // Whether a valid sheet for the item gives this warning.
 pub spec fn carries(known: Catalog, item: Item, warning: Warning) -> Bool {
   any sheet: Sheet { applies(known, item, sheet) and sheet.declares(warning) }
