@@ -5,9 +5,12 @@
 import cli
 import io
 import system
+import ./allergens
+import ./catalog { Catalog }
 import ./fetch
-import ./labels
+import ./labels { Outcome }
 import ./names { Id }
+import ./recipes { Dish }
 import ./report
 import ./servers
 
@@ -34,6 +37,22 @@ fn print(text: Str) {
   }
 }
 
+// So that the claim below covers every label.
+claim never uses report.dish_text except [print_dish]
+
+fn print_dish(known: Catalog, dish: Dish) -> Outcome {
+  // The printed label names every allergen of anything that may be packed, and no other.
+  claim if succeeds and result is :labeled(label) {
+    allergens.lists_all(known, dish, label.allergens)
+      and io.printed() is some(text)
+      and report.shows_allergens(text, label.allergens)
+  }
+
+  outcome = labels.for_dish(known, dish)
+  print("\n{report.dish_text(known, dish, outcome)}")
+  outcome
+}
+
 fn run(week: Str) {
   apis = servers.from_settings() catch e { fail Failure { trouble: :bad_setting, message: "{e}" } }
   menu = apis.menu(week) catch e {
@@ -51,9 +70,7 @@ fn run(week: Str) {
 
   var blocked = 0
   for dish in menu.dishes {
-    outcome = labels.for_dish(known, dish)
-    if outcome is :blocked(_) { blocked += 1 }
-    print("\n{report.dish_text(known, dish, outcome)}")
+    if print_dish(known, dish) is :blocked(_) { blocked += 1 }
   }
 
   if blocked > 0 {

@@ -7,10 +7,27 @@ import ./contents { Range }
 import ./labels { Label, Outcome }
 import ./problems { Gap, Problem }
 import ./recipes { Dish, Portion }
-import ./sheets { Nutrient }
+import ./sheets { Nutrient, Presence }
 import ./units { Dimension }
 
+// Whether the text has an "Allergens" line and a "May contain" line that name exactly these.
+pub spec fn shows_allergens(text: [u8], listed: [Allergen]) -> Bool {
+  text.contains("\n" + summary_line("Allergens", with_presence(listed, :contains)))
+    and text.contains("\n" + summary_line("May contain", with_presence(listed, :may_contain)))
+}
+
+spec fn with_presence(listed: [Allergen], presence: Presence) -> [Allergen] {
+  listed.filter(found => found.warning.presence == presence)
+}
+
+spec fn summary_line(title: [u8], listed: [Allergen]) -> [u8] {
+  if listed.is_empty() { return title + ": none declared\n" }
+  title + ": " + listed.map(found => found.warning.allergen).join(", ") + "\n"
+}
+
 pub fn dish_text(known: Catalog, dish: Dish, outcome: Outcome) -> Text {
+  claim if outcome is :labeled(label) { shows_allergens(result, label.allergens) }
+
   name = known.name_of(:recipe(dish.recipe))
   body = match outcome {
     :labeled(label) => label_text(known, label)
@@ -23,6 +40,8 @@ pub fn dish_text(known: Catalog, dish: Dish, outcome: Outcome) -> Text {
 // ## Labels
 
 fn label_text(known: Catalog, label: Label) -> Text {
+  claim shows_allergens(result, label.allergens)
+
   var text = "Ingredients in the box, by weight:\n"
   text += columns(label.ingredients.map(listed => row(listed.name, listed.grams, 1, "g")))
   text += "Nutrition per serving:\n"
@@ -51,7 +70,11 @@ fn row(title: Str, range: Range, places: u8, unit: Str) -> List<Text> {
   ["  {title}", "{range_text(range, places)} {unit}"]
 }
 
-fn columns(rows: [List<Text>]) -> Text { unicode.format_table(rows, []) }
+fn columns(rows: [List<Text>]) -> Text {
+  claim result.is_empty() or result.ends_with("\n")
+
+  unicode.format_table(rows, [])
+}
 
 // A range is rounded outward, so that it still covers every box.
 fn range_text(range: Range, places: u8) -> Text {
@@ -66,6 +89,8 @@ fn range_text(range: Range, places: u8) -> Text {
 }
 
 fn allergens_text(known: Catalog, title: Str, listed: [Allergen]) -> Text {
+  claim summary_line(title, listed).is_prefix_of(result) and result.ends_with("\n")
+
   if listed.is_empty() { return "{title}: none declared\n" }
 
   var text = "{title}: {listed.map(found => found.warning.allergen).join(", ")}\n"
