@@ -1,6 +1,7 @@
 // Exact numbers that are never negative. A third of a batch stays a third through any depth of
 // sauces, and nothing is rounded until it's printed.
 import big { Nat }
+import ./rational { Rational }
 
 // It's kept in lowest terms, so `==` compares values.
 pub type Fraction { pub readonly numerator: Nat, pub readonly denominator: Nat }
@@ -12,6 +13,7 @@ pub type Rounding = down | nearest | up
 
 pub spec fn Fraction.top(self) -> Int { @numerator.value() }
 pub spec fn Fraction.bottom(self) -> Int { @denominator.value() }
+pub spec fn Fraction.exact(self) -> Rational { rational.of(@top(), @bottom()) }
 
 // Whether this number equals top / bottom.
 pub spec fn Fraction.is_ratio(self, top: Int, bottom: Int) -> Bool {
@@ -19,11 +21,14 @@ pub spec fn Fraction.is_ratio(self, top: Int, bottom: Int) -> Bool {
 }
 
 pub fn whole(number: u64) -> Fraction {
+  claim result.exact() == rational.of(number, 1)
+
   Fraction { numerator: Nat.from_u64(number), denominator: Nat.from_u64(1) }
 }
 
 pub fn ratio(numerator: u64, denominator: u64) -> Fraction {
   require denominator > 0
+  claim result.exact() == rational.of(numerator, denominator)
 
   reduced(Nat.from_u64(numerator), Nat.from_u64(denominator))
 }
@@ -32,6 +37,9 @@ fn reduced(numerator: Nat, denominator: Nat) -> Fraction {
   require not denominator.is_zero()
   claim result.is_ratio(numerator.value(), denominator.value())
   claim result.is_zero() == numerator.is_zero()
+  claim result.exact() == rational.of(numerator.value(), denominator.value()) by {
+    rational.equal_ratios(result.top(), result.bottom(), numerator.value(), denominator.value())
+  }
 
   common = numerator.gcd(denominator)
   Fraction {
@@ -52,7 +60,9 @@ pub fn Fraction.is_zero(self) -> Bool { @numerator.is_zero() }
 
 pub fn Fraction.is_at_most(self, other: Fraction) -> Bool {
   claim result == (@top() * other.bottom() <= other.top() * @bottom())
+  claim result == @exact().is_at_most(other.exact())
 
+  proof rational.order_of(@top(), @bottom(), other.top(), other.bottom())
   @numerator.mul(other.denominator).compare(other.numerator.mul(@denominator)) <= 0
 }
 
@@ -61,20 +71,26 @@ pub fn Fraction.plus(self, other: Fraction) -> Fraction {
     @top() * other.bottom() + other.top() * @bottom(),
     @bottom() * other.bottom(),
   )
+  claim result.exact() == @exact().plus(other.exact())
 
+  proof rational.sum_of(@top(), @bottom(), other.top(), other.bottom())
   numerator = @numerator.mul(other.denominator).add(other.numerator.mul(@denominator))
   reduced(numerator, @denominator.mul(other.denominator))
 }
 
 pub fn Fraction.times(self, other: Fraction) -> Fraction {
   claim result.is_ratio(@top() * other.top(), @bottom() * other.bottom())
+  claim result.exact() == @exact().times(other.exact())
 
+  proof rational.product_of(@top(), @bottom(), other.top(), other.bottom())
   reduced(@numerator.mul(other.numerator), @denominator.mul(other.denominator))
 }
 
 pub fn Fraction.divided_by(self, other: Positive) -> Fraction {
   claim result.is_ratio(@top() * other.bottom(), @bottom() * other.top())
+  claim result.exact() == @exact().divided_by(other.exact())
 
+  proof rational.quotient_of(@top(), @bottom(), other.top(), other.bottom())
   reduced(@numerator.mul(other.denominator), @denominator.mul(other.numerator))
 }
 
