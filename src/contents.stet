@@ -2,25 +2,35 @@
 //
 // Each line is chosen independently, so the least of anything is the sum of each line's least, and
 // likewise the most. That gives exact ranges without trying the combinations.
+import ./bounds { Bounds }
 import ./catalog { Catalog }
 import ./fraction { Fraction }
 import ./names { Id }
+import ./rational
 import ./recipes { Dish, Line, Portion }
 import ./sheets { Nutrient, Sheet }
 
 pub data Range { low: Fraction, high: Fraction }
 
+pub spec fn Range.exact(self) -> Bounds { Bounds { low: @low.exact(), high: @high.exact() } }
+
 fn exactly(amount: Fraction) -> Range { Range { low: amount, high: amount } }
 
 fn Range.plus(self, other: Range) -> Range {
+  claim result.exact() == @exact().plus(other.exact())
+
   Range { low: @low.plus(other.low), high: @high.plus(other.high) }
 }
 
 pub fn Range.times(self, factor: Fraction) -> Range {
+  claim result.exact() == @exact().times(factor.exact())
+
   Range { low: @low.times(factor), high: @high.times(factor) }
 }
 
 fn Range.widened_to(self, other: Range) -> Range {
+  claim result.exact() == @exact().widened_to(other.exact())
+
   Range {
     low: if @low.is_at_most(other.low) { @low } else { other.low },
     high: if other.high.is_at_most(@high) { @high } else { other.high },
@@ -31,25 +41,84 @@ pub type Measure = grams_of(ingredient: Id) | nutrient(Nutrient)
 
 pub type Contents { amounts: Map<Measure, Range> = Map() }
 
+pub spec fn Contents.exact(self, measure: Measure) -> Bounds {
+  if @amounts.get(measure) is some(range) { range.exact() } else { bounds.only(rational.zero()) }
+}
+
 // What was never added weighs nothing.
 pub fn Contents.amount(self, measure: Measure) -> Range {
+  claim result.exact() == @exact(measure)
+
   @amounts.get(measure) else exactly(fraction.whole(0))
 }
 
 fn Contents.add(edit self, measure: Measure, extra: Range) {
+  claim @exact(measure) == (old self).exact(measure).plus(extra.exact())
+  claim every other: Measure { other == measure or @exact(other) == (old self).exact(other) }
+
   @amounts[measure] = @amount(measure).plus(extra)
+}
+
+fn Contents.add_all(edit self, extra: Contents) {
+  claim every measure: Measure {
+    @exact(measure) == (old self).exact(measure).plus(extra.exact(measure))
+  } by {
+    adding_nothing(old self, measure)
+  }
+
+  for measure, range in extra.amounts {
+    invariant every other: Measure {
+      was = (old self).exact(other)
+      is_done = extra.amounts.has(other) and not _rest.has(other)
+      @exact(other) == if is_done { was.plus(extra.exact(other)) } else { was }
+    }
+
+    @add(measure, range)
+  }
+}
+
+proof fn adding_nothing(contents: Contents, measure: Measure) {
+  claim contents.exact(measure).plus(bounds.only(rational.zero())) == contents.exact(measure)
+
+  rational.adding_zero(0, 1)
+  if contents.amounts.get(measure) is some(range) {
+    rational.adding_zero(range.low.top(), range.low.bottom())
+    rational.adding_zero(range.high.top(), range.high.bottom())
+  }
 }
 
 // Widens each range to allow for `other` being packed instead.
 fn Contents.allow_for(edit self, other: Contents) {
-  for measure in @amounts.keys() + other.amounts.keys() {
+  claim every measure: Measure {
+    @exact(measure) == (old self).exact(measure).widened_to(other.exact(measure))
+  }
+
+  measures = @amounts.keys() + other.amounts.keys()
+  for at, measure in measures {
+    invariant every each: Measure {
+      was = (old self).exact(each)
+      @exact(each) == if measures[..at].has(each) { was.widened_to(other.exact(each)) } else { was }
+    }
+
     @amounts[measure] = @amount(measure).widened_to(other.amount(measure))
   }
 }
 
 fn Contents.times(self, factor: Fraction) -> Contents {
+  claim every measure: Measure {
+    result.exact(measure) == @exact(measure).times(factor.exact())
+  }
+
+  proof rational.scaling_zero(factor.exact())
   var scaled = Contents {}
-  for measure, range in @amounts { scaled.amounts[measure] = range.times(factor) }
+  for measure, range in @amounts {
+    invariant every other: Measure {
+      _rest.has(other) or scaled.exact(other) == @exact(other).times(factor.exact())
+    }
+
+    scaled.amounts[measure] = range.times(factor)
+  }
+
   scaled
 }
 
@@ -63,10 +132,7 @@ pub fn of_dish(known: Catalog, dish: Dish) -> Contents {
   for id in order {
     recipe = known.recipes.get(id) else panic("a missing recipe blocks the label")
     var batch = Contents {}
-    for line in recipe.lines {
-      for measure, range in of_line(known, batches, line).amounts { batch.add(measure, range) }
-    }
-
+    for line in recipe.lines { batch.add_all(of_line(known, batches, line)) }
     batches[id] = batch
   }
 

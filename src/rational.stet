@@ -82,3 +82,62 @@ pub proof fn order_of(a: Int, b: Int, c: Int, d: Int) {
   require a >= 0, b > 0, c >= 0, d > 0
   claim of(a, b).is_at_most(of(c, d)) == (a * d <= c * b)
 }
+
+// ## Order
+
+pub proof fn order_is_total(a: Rational, b: Rational) { claim a.is_at_most(b) or b.is_at_most(a) }
+
+pub proof fn order_carries_over(a: Rational, b: Rational, c: Rational) {
+  claim if a.is_at_most(b) and b.is_at_most(c) { a.is_at_most(c) }
+}
+
+pub proof fn sums_keep_order(a: Rational, b: Rational, c: Rational, d: Rational) {
+  require a.is_at_most(b), c.is_at_most(d)
+  claim a.plus(c).is_at_most(b.plus(d))
+
+  adding_keeps_order(a, b, c)
+  adding_keeps_order(c, d, b)
+  prove c.plus(b) == b.plus(c) and d.plus(b) == b.plus(d)
+  order_carries_over(a.plus(c), b.plus(c), b.plus(d))
+}
+
+proof fn adding_keeps_order(a: Rational, b: Rational, extra: Rational) {
+  require a.is_at_most(b)
+  claim a.plus(extra).is_at_most(b.plus(extra))
+
+  order_of(
+    a.top * extra.bottom + extra.top * a.bottom,
+    a.bottom * extra.bottom,
+    b.top * extra.bottom + extra.top * b.bottom,
+    b.bottom * extra.bottom,
+  )
+}
+
+pub proof fn scaling_keeps_order(a: Rational, b: Rational, factor: Rational) {
+  require a.is_at_most(b)
+  claim a.times(factor).is_at_most(b.times(factor))
+
+  order_of(
+    a.top * factor.top,
+    a.bottom * factor.bottom,
+    b.top * factor.top,
+    b.bottom * factor.bottom,
+  )
+}
+
+// ## Zero
+
+pub proof fn adding_zero(top: Int, bottom: Int) {
+  require top >= 0, bottom > 0
+  claim of(top, bottom).plus(zero()) == of(top, bottom)
+  claim zero().plus(of(top, bottom)) == of(top, bottom)
+
+  sum_of(top, bottom, 0, 1)
+  sum_of(0, 1, top, bottom)
+}
+
+pub proof fn scaling_zero(factor: Rational) {
+  claim zero().times(factor) == zero()
+
+  equal_ratios(0, zero().bottom * factor.bottom, 0, 1)
+}
