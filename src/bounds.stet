@@ -40,6 +40,7 @@ pub spec fn Bounds.widened_to(self, other: Bounds) -> Bounds {
 }
 
 pub proof fn span_of_one(amount: Rational) {
+  about only(amount)
   claim only(amount).span([amount])
 
   rational.order_is_total(amount, amount)
@@ -47,6 +48,8 @@ pub proof fn span_of_one(amount: Rational) {
 
 pub proof fn span_of_sums(a: Bounds, first: [Rational], b: Bounds, second: [Rational]) {
   require a.span(first), b.span(second)
+
+  about a.span(first), b.span(second), sums(first, second)
   claim a.plus(b).span(sums(first, second))
 
   prove every x in first {
@@ -61,6 +64,8 @@ pub proof fn span_of_sums(a: Bounds, first: [Rational], b: Bounds, second: [Rati
 
 pub proof fn span_of_scaled(ends: Bounds, amounts: [Rational], factor: Rational) {
   require ends.span(amounts)
+
+  about ends.span(amounts), scaled(amounts, factor)
   claim ends.times(factor).span(scaled(amounts, factor))
 
   wide = ends.times(factor)
@@ -74,6 +79,8 @@ pub proof fn span_of_scaled(ends: Bounds, amounts: [Rational], factor: Rational)
 
 pub proof fn span_of_either(a: Bounds, first: [Rational], b: Bounds, second: [Rational]) {
   require a.span(first), b.span(second)
+
+  about a.span(first), b.span(second), a.widened_to(b)
   claim a.widened_to(b).span(first + second)
 
   wide = a.widened_to(b)

@@ -17,6 +17,7 @@ pub data Catalog {
 // Any of these may describe what's packed. The dates are checked here, whatever the server did.
 pub fn Catalog.valid_sheets(self, item: Item) -> List<Sheet> {
   claim every sheet: Sheet { result.has(sheet) == applies(self, item, sheet) }
+  claim result == rules.sheets_that_apply(self, item)
 
   :ingredient(id) = item else return []
   on_file = @sheets.get(id) else return []

@@ -3,6 +3,7 @@
 // Each line is chosen independently, so the least of anything is the sum of each line's least, and
 // likewise the most. That gives exact ranges without trying the combinations.
 import ./bounds { Bounds }
+import ./boxes
 import ./catalog { Catalog }
 import ./fraction { Fraction }
 import ./names { Id }
@@ -125,35 +126,96 @@ fn Contents.times(self, factor: Fraction) -> Contents {
 // What's in one batch of each recipe, which is worked out once however often the recipe is used.
 type Batches = Map<Text, Contents>
 
-// This is only for a dish in which `problems.find` finds nothing.
-pub fn of_dish(known: Catalog, dish: Dish) -> Contents {
-  :sorted(order) = known.cooking_order(dish) else panic("a cycle blocks the label")
-  var batches: Batches = Map()
-  for id in order {
-    recipe = known.recipes.get(id) else panic("a missing recipe blocks the label")
-    var batch = Contents {}
-    for line in recipe.lines { batch.add_all(of_line(known, batches, line)) }
-    batches[id] = batch
+// Whether each range runs from the least that a box of this portion can hold to the most.
+pub spec fn Contents.is_right_for(self, known: Catalog, portion: Portion, depth: Int) -> Bool {
+  every measure: Measure {
+    @exact(measure).span(boxes.in_portion(known, portion, measure, depth))
   }
-
-  of_share(known, batches, dish.recipe, dish.portion())
 }
 
-fn of_line(known: Catalog, batches: Batches, line: Line) -> Contents {
-  possibilities = line.choices().flat_map(portion => ways_to_pack(known, batches, portion))
-  var covering = possibilities.first() else panic("a missing sheet blocks the label")
-  for other in possibilities[1..] { covering.allow_for(other) }
+spec fn Contents.is_right_for_any(self, known: Catalog, choices: [Portion], depth: Int) -> Bool {
+  every measure: Measure {
+    @exact(measure).span(boxes.in_any(known, choices, measure, depth))
+  }
+}
+
+spec fn Contents.is_right_for_all(self, known: Catalog, lines: [Line], depth: Int) -> Bool {
+  every measure: Measure {
+    @exact(measure).span(boxes.in_all(known, lines, measure, depth))
+  }
+}
+
+spec fn are_right(known: Catalog, batches: Batches, depth: Int) -> Bool {
+  every id, batch in batches {
+    depth > 0
+      and known.recipes.get(id) is some(recipe)
+      and batch.is_right_for_all(known, recipe.lines, depth - 1)
+  }
+}
+
+// This is only for a dish in which `problems.find` finds nothing.
+pub fn of_dish(known: Catalog, dish: Dish) -> Contents {
+  claim any enough: Size {
+    every depth: Int {
+      if depth >= enough { result.is_right_for(known, dish.portion(), depth) }
+    }
+  }
+
+  :sorted(order) = known.cooking_order(dish) else panic("a cycle blocks the label")
+  var batches: Batches = Map()
+  for at, id in order {
+    invariant every depth: Int {
+      if depth >= at { are_right(known, batches, depth) }
+    }
+
+    recipe = known.recipes.get(id) else panic("a missing recipe blocks the label")
+    batches[id] = of_lines(known, batches, recipe.lines)
+  }
+
+  of_portion(known, batches, dish.portion())
+}
+
+fn of_lines(known: Catalog, batches: Batches, lines: [Line]) -> Contents {
+  claim every depth: Int {
+    if are_right(known, batches, depth) { result.is_right_for_all(known, lines, depth) }
+  }
+
+  var total = Contents {}
+  proof bounds.span_of_one(rational.zero())
+  for at, line in lines {
+    invariant every depth: Int {
+      if are_right(known, batches, depth) { total.is_right_for_all(known, lines[..at], depth) }
+    }
+
+    total.add_all(of_choices(known, batches, line.choices()))
+  }
+
+  total
+}
+
+fn of_choices(known: Catalog, batches: Batches, choices: [Portion]) -> Contents {
+  claim every depth: Int {
+    if are_right(known, batches, depth) { result.is_right_for_any(known, choices, depth) }
+  }
+
+  var covering = of_portion(known, batches, choices[0])
+  for at in 1..choices.size {
+    invariant every depth: Int {
+      if are_right(known, batches, depth) { covering.is_right_for_any(known, choices[..at], depth) }
+    }
+
+    covering.allow_for(of_portion(known, batches, choices[at]))
+  }
+
   covering
 }
 
-fn ways_to_pack(known: Catalog, batches: Batches, portion: Portion) -> List<Contents> {
-  match portion.of {
-    :recipe(id) => [of_share(known, batches, id, portion)]
-    :ingredient(_) => known.valid_sheets(portion.of).map(sheet => of_ingredient(sheet, portion))
+fn of_portion(known: Catalog, batches: Batches, portion: Portion) -> Contents {
+  claim every depth: Int {
+    if are_right(known, batches, depth) { result.is_right_for(known, portion, depth) }
   }
-}
 
-fn of_share(known: Catalog, batches: Batches, id: Id, portion: Portion) -> Contents {
+  :recipe(id) = portion.of else return of_sheets(known.valid_sheets(portion.of), portion)
   recipe = known.recipes.get(id) else panic("a missing recipe blocks the label")
   batch = batches.get(id) else panic("a recipe comes after those that it uses")
   share = portion.quantity().share_of(recipe.makes, recipe.stated.value)
@@ -161,18 +223,51 @@ fn of_share(known: Catalog, batches: Batches, id: Id, portion: Portion) -> Conte
   batch.times(share)
 }
 
+fn of_sheets(valid: [Sheet], portion: Portion) -> Contents {
+  claim every measure: Measure {
+    result.exact(measure).span(boxes.in_foods(valid, portion, measure))
+  }
+
+  var covering =
+    of_ingredient(valid.first() else panic("a missing sheet blocks the label"), portion)
+  for at in 1..valid.size {
+    invariant every measure: Measure {
+      covering.exact(measure).span(boxes.in_foods(valid[..at], portion, measure))
+    }
+
+    covering.allow_for(of_ingredient(valid[at], portion))
+  }
+
+  covering
+}
+
 fn of_ingredient(sheet: Sheet, portion: Portion) -> Contents {
+  claim every measure: Measure {
+    result.exact(measure) == bounds.only(boxes.in_food(sheet, portion, measure))
+  }
+
   grams =
     portion.quantity().grams(sheet.stated.value) else panic("an unstated weight blocks the label")
   hundredth = exactly(grams).times(fraction.ratio(1, 100))
 
   var found = Contents {}
-  for component in sheet.components() {
+  components = sheet.components()
+  for at, component in components {
+    invariant every id: Id {
+      found.exact(:grams_of(id))
+        == bounds.only(boxes.in_components(components[..at], grams.exact(), id))
+    }
+
     found.add(:grams_of(component.ingredient), hundredth.times(component.percent))
   }
 
-  for nutrient in Nutrient.all {
-    found.add(:nutrient(nutrient), hundredth.times(sheet.per_100g.amount_of(nutrient)))
+  for at, nutrient in Nutrient.all {
+    invariant every measure: Measure {
+      (measure is :nutrient(later) and not Nutrient.all[..at].has(later))
+        or found.exact(measure) == bounds.only(boxes.in_food(sheet, portion, measure))
+    }
+
+    found.amounts[:nutrient(nutrient)] = hundredth.times(sheet.per_100g.amount_of(nutrient))
   }
 
   found

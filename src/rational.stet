@@ -141,3 +141,10 @@ pub proof fn scaling_zero(factor: Rational) {
 
   equal_ratios(0, zero().bottom * factor.bottom, 0, 1)
 }
+
+pub proof fn zero_plus_product(a: Rational, b: Rational) {
+  about a.times(b)
+  claim zero().plus(a.times(b)) == a.times(b)
+
+  adding_zero(a.top * b.top, a.bottom * b.bottom)
+}

@@ -50,9 +50,16 @@ pub spec fn Line.permits(self, portion: Portion) -> Bool {
   }
 }
 
+pub spec fn Line.permitted(self) -> [Portion] {
+  claim every portion: Portion { result.has(portion) == @permits(portion) }
+
+  [@portion.value] + @substitutes.filter(other => other.approved).map(other => other.portion.value)
+}
+
 // All that may be packed for this line, starting with its own portion.
 pub fn Line.choices(self) -> List<Portion> {
   claim every portion: Portion { result.has(portion) == @permits(portion) }
+  claim result == @permitted()
 
   approved = @substitutes.filter(substitute => substitute.approved)
   [@portion.value] + approved.map(substitute => substitute.portion.value)

@@ -36,6 +36,12 @@ pub spec fn applies(known: Catalog, item: Item, sheet: Sheet) -> Bool {
     and (if sheet.valid_until is some(last_day) { known.packing_date <= last_day } else { true })
 }
 
+pub spec fn sheets_that_apply(known: Catalog, item: Item) -> [Sheet] {
+  :ingredient(id) = item else return []
+  on_file = known.sheets.get(id) else return []
+  on_file.filter(sheet => applies(known, item, sheet))
+}
+
 // Whether there's a sheet or a recipe for the portion, and a stated weight wherever its unit needs
 // one.
 pub spec fn is_documented(known: Catalog, portion: Portion) -> Bool {
