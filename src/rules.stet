@@ -83,6 +83,20 @@ pub spec fn needs_warning(known: Catalog, dish: Dish, warning: Warning) -> Bool 
   }
 }
 
+// Whether this is a valid sheet for anything that may be packed in the dish.
+pub spec fn describes_part_of(known: Catalog, dish: Dish, sheet: Sheet) -> Bool {
+  any item: Item {
+    may_be_packed(known, dish, item) and applies(known, item, sheet)
+  }
+}
+
+// Whether this is an ingredient of anything that may be packed in the dish.
+pub spec fn has_ingredient(known: Catalog, dish: Dish, id: Str) -> Bool {
+  any sheet: Sheet {
+    describes_part_of(known, dish, sheet) and sheet.is_made_with(id)
+  }
+}
+
 // Whether all that goes into these items is among them too.
 pub spec fn is_closed(known: Catalog, items: [Item]) -> Bool {
   every outer in items {

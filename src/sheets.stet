@@ -33,8 +33,17 @@ fn is_complete(components: [Component]) -> Bool {
   total == fraction.whole(100)
 }
 
+pub spec fn Sheet.is_made_with(self, id: Str) -> Bool {
+  components = @made_of else return id == @ingredient
+  any component in components { component.ingredient == id }
+}
+
 // What a label lists for this food, which is the food itself unless the sheet breaks it down.
 pub fn Sheet.components(self) -> List<Component> {
+  claim every id: Text {
+    result.any(component => component.ingredient == id) == @is_made_with(id)
+  }
+
   if @made_of is some(components) { return components }
   [Component { ingredient: @ingredient, name: @name, percent: fraction.whole(100) }]
 }
