@@ -2,9 +2,9 @@
 import graph
 import ./catalog { Catalog }
 import ./names { Id, Name }
-import ./recipes { Dish, Item }
-import ./rules { carries, needs_warning }
-import ./sheets { Warning }
+import ./recipes { Dish, Item, Line }
+import ./rules { applies, carries, needs_warning }
+import ./sheets { Sheet, Warning }
 
 pub data Allergen { warning: Warning, chains: List<Chain> }
 
@@ -23,9 +23,49 @@ pub spec fn lists_all(known: Catalog, dish: Dish, listed: [Allergen]) -> Bool {
   }
 }
 
+// Whether each chain follows the recipes' lines down from the dish, and any sheet that it ends in
+// gives its warning.
+pub spec fn has_real_chains(known: Catalog, dish: Dish, listed: [Allergen]) -> Bool {
+  every allergen in listed {
+    every chain in allergen.chains { is_real(known, dish, allergen.warning, chain) }
+  }
+}
+
+spec fn is_real(known: Catalog, dish: Dish, warning: Warning, chain: Chain) -> Bool {
+  leads_down(known, dish, chain.links)
+    and is_source(known, chain.links[chain.links.size - 1].item, warning, chain.source)
+}
+
+spec fn leads_down(known: Catalog, dish: Dish, links: [Link]) -> Bool {
+  links.first() == Link { item: :recipe(dish.recipe) }
+    and every at in 1..links.size { is_step(known, links[at - 1].item, links[at]) }
+}
+
+spec fn is_step(known: Catalog, outer: Item, link: Link) -> Bool {
+  outer is :recipe(id)
+    and known.recipes.get(id) is some(recipe)
+    and any line in recipe.lines { is_choice(line, link) }
+}
+
+spec fn is_choice(line: Line, link: Link) -> Bool {
+  (link.instead_of else link.item) == line.portion.value.of
+    and any portion in line.permitted() { portion.of == link.item }
+}
+
+spec fn is_source(known: Catalog, item: Item, warning: Warning, source: Source) -> Bool {
+  :sheet(id, supplier) = source else return item is :recipe(_)
+  any sheet: Sheet {
+    applies(known, item, sheet)
+      and sheet.declares(warning)
+      and sheet.id == id
+      and sheet.supplier == supplier
+  }
+}
+
 // In alphabetical order. Quantities play no part, so the smallest trace counts.
 pub fn of_dish(known: Catalog, dish: Dish) -> List<Allergen> {
   claim lists_all(known, dish, result)
+  claim has_real_chains(known, dish, result)
 
   items = known.items_in(dish)
   users = users_of_each(known, items)
@@ -52,6 +92,8 @@ fn warnings_of(known: Catalog, item: Item) -> List<Warning> {
 }
 
 fn sources(known: Catalog, item: Item, warning: Warning) -> List<Source> {
+  claim every source in result { is_source(known, item, warning, source) }
+
   declaring = known.valid_sheets(item).filter(sheet => sheet.warnings().has(warning))
   declaring.map(sheet => Source.sheet(sheet.id, sheet.supplier))
 }
@@ -68,9 +110,14 @@ fn users_of_each(known: Catalog, items: [Item]) -> Map<Item, List<Item>> {
 
 // Searches depth first, in the order of the recipes' lines, among the items that carry the warning.
 fn chains_to(known: Catalog, dish: Dish, warning: Warning, carriers: Set<Item>) -> List<Chain> {
+  claim every chain in result { is_real(known, dish, warning, chain) }
+
   var chains = List<Chain>(), explained = Set<Item>()
   var pending: List<List<Link>> = [[Link { item: :recipe(dish.recipe) }]]
   while pending.pop() is some(links) {
+    invariant every chain in chains { is_real(known, dish, warning, chain) }
+    invariant every waiting in pending { leads_down(known, dish, waiting) }
+
     item = links[links.size - 1].item
     match item {
       :ingredient(_) => for source in sources(known, item, warning) {
@@ -90,14 +137,18 @@ fn chains_to(known: Catalog, dish: Dish, warning: Warning, carriers: Set<Item>) 
 }
 
 fn links_from(known: Catalog, id: Id) -> List<Link> {
-  recipe = known.recipes.get(id) else panic("only a known recipe carries an allergen")
-  var links = Set<Link>()
-  for line in recipe.lines {
-    usual = line.portion.value.of
-    for choice in line.choices() {
-      links.add(Link { item: choice.of, instead_of: if choice.of == usual { none } else { usual } })
-    }
-  }
+  claim every link in result { is_step(known, :recipe(id), link) }
 
-  links.keys()
+  recipe = known.recipes.get(id) else panic("only a known recipe carries an allergen")
+  Set.of(recipe.lines.flat_map(links_for)).keys()
+}
+
+fn links_for(line: Line) -> List<Link> {
+  claim every link in result { is_choice(line, link) }
+
+  usual = line.portion.value.of
+  line.choices().map(choice => Link {
+    item: choice.of,
+    instead_of: if choice.of == usual { none } else { usual },
+  })
 }

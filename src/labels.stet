@@ -55,6 +55,10 @@ pub fn for_dish(known: Catalog, dish: Dish) -> Outcome {
   // No allergen of anything that may be packed is left off, and none is made up.
   claim if result is :labeled(label) { allergens.lists_all(known, dish, label.allergens) }
 
+  // Each chain is a real route.
+  // - That no route is left out is only tested.
+  claim if result is :labeled(label) { allergens.has_real_chains(known, dish, label.allergens) }
+
   // Every ingredient of anything that may be packed is listed, and no other. So is every nutrient.
   claim if result is :labeled(label) { has_all_ingredients(known, dish, label.ingredients) }
   claim if result is :labeled(label) { label.per_serving.map(row => row.0) == Nutrient.all }
