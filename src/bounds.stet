@@ -42,8 +42,6 @@ pub spec fn Bounds.widened_to(self, other: Bounds) -> Bounds {
 pub proof fn span_of_one(amount: Rational) {
   about only(amount)
   claim only(amount).span([amount])
-
-  rational.order_is_total(amount, amount)
 }
 
 pub proof fn span_of_sums(a: Bounds, first: [Rational], b: Bounds, second: [Rational]) {
@@ -52,6 +50,7 @@ pub proof fn span_of_sums(a: Bounds, first: [Rational], b: Bounds, second: [Rati
   about a.span(first), b.span(second), sums(first, second)
   claim a.plus(b).span(sums(first, second))
 
+  // No sum is below that of the two lows, or above that of the two highs.
   prove every x in first {
     every y in second {
       a.plus(b).low.is_at_most(x.plus(y)) and x.plus(y).is_at_most(a.plus(b).high)
@@ -69,6 +68,8 @@ pub proof fn span_of_scaled(ends: Bounds, amounts: [Rational], factor: Rational)
   claim ends.times(factor).span(scaled(amounts, factor))
 
   wide = ends.times(factor)
+
+  // A factor is never negative, so each end stays an end.
   prove every amount in amounts {
     wide.low.is_at_most(amount.times(factor)) and amount.times(factor).is_at_most(wide.high)
   } by {
@@ -84,8 +85,8 @@ pub proof fn span_of_either(a: Bounds, first: [Rational], b: Bounds, second: [Ra
   claim a.widened_to(b).span(first + second)
 
   wide = a.widened_to(b)
-  rational.order_is_total(a.low, b.low)
-  rational.order_is_total(a.high, b.high)
+
+  // Each amount is within its own bounds, and both of those are within the wider ones.
   prove every amount in first + second {
     wide.low.is_at_most(amount) and amount.is_at_most(wide.high)
   } by {

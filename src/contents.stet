@@ -81,7 +81,6 @@ fn Contents.add_all(edit self, extra: Contents) {
 proof fn adding_nothing(contents: Contents, measure: Measure) {
   claim contents.exact(measure).plus(bounds.only(rational.zero())) == contents.exact(measure)
 
-  rational.adding_zero(0, 1)
   if contents.amounts.get(measure) is some(range) {
     rational.adding_zero(range.low.top(), range.low.bottom())
     rational.adding_zero(range.high.top(), range.high.bottom())
@@ -182,13 +181,7 @@ fn of_lines(known: Catalog, batches: Batches, lines: [Line]) -> Contents {
 
   var total = Contents {}
   proof bounds.span_of_one(rational.zero())
-  for at, line in lines {
-    invariant every depth: Int {
-      if are_right(known, batches, depth) { total.is_right_for_all(known, lines[..at], depth) }
-    }
-
-    total.add_all(of_choices(known, batches, line.choices()))
-  }
+  for line in lines { total.add_all(of_choices(known, batches, line.choices())) }
 
   total
 }

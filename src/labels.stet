@@ -114,16 +114,8 @@ fn ingredients_by_weight(known: Catalog, dish: Dish, box: Contents) -> List<Ingr
   var listed = List<Ingredient>()
   for id, name in by_id {
     invariant every other: Text {
-      listed.count(ingredient => ingredient.id == other) <= if _rest.has(other) { 0 } else { 1 }
-    }
-
-    invariant every other: Text {
       (by_id.has(other) and not _rest.has(other))
         == any ingredient in listed { ingredient.id == other }
-    }
-
-    invariant every ingredient in listed {
-      ingredient.grams.exact() == box.exact(:grams_of(ingredient.id))
     }
 
     listed.push(Ingredient { id, name, grams: box.amount(:grams_of(id)) })

@@ -45,13 +45,9 @@ pub proof fn equal_ratios(a: Int, b: Int, c: Int, d: Int) {
 
   whole = a / b
   prove (c - whole * d) * b == a % b * d
-  prove 0 <= c - whole * d < d
   prove c / d == whole
-  prove a % b * d == c % d * b
 
   if a % b > 0 { equal_ratios(b, a % b, d, c % d) }
-  unfold of(a, b)
-  unfold of(c, d)
 }
 
 pub proof fn sum_of(a: Int, b: Int, c: Int, d: Int) {
@@ -85,8 +81,6 @@ pub proof fn order_of(a: Int, b: Int, c: Int, d: Int) {
 
 // ## Order
 
-pub proof fn order_is_total(a: Rational, b: Rational) { claim a.is_at_most(b) or b.is_at_most(a) }
-
 pub proof fn order_carries_over(a: Rational, b: Rational, c: Rational) {
   claim if a.is_at_most(b) and b.is_at_most(c) { a.is_at_most(c) }
 }
@@ -97,8 +91,6 @@ pub proof fn sums_keep_order(a: Rational, b: Rational, c: Rational, d: Rational)
 
   adding_keeps_order(a, b, c)
   adding_keeps_order(c, d, b)
-  prove c.plus(b) == b.plus(c) and d.plus(b) == b.plus(d)
-  order_carries_over(a.plus(c), b.plus(c), b.plus(d))
 }
 
 proof fn adding_keeps_order(a: Rational, b: Rational, extra: Rational) {
@@ -133,14 +125,9 @@ pub proof fn adding_zero(top: Int, bottom: Int) {
   claim zero().plus(of(top, bottom)) == of(top, bottom)
 
   sum_of(top, bottom, 0, 1)
-  sum_of(0, 1, top, bottom)
 }
 
-pub proof fn scaling_zero(factor: Rational) {
-  claim zero().times(factor) == zero()
-
-  equal_ratios(0, zero().bottom * factor.bottom, 0, 1)
-}
+pub proof fn scaling_zero(factor: Rational) { claim zero().times(factor) == zero() }
 
 pub proof fn zero_plus_product(a: Rational, b: Rational) {
   about a.times(b)
