@@ -5,8 +5,10 @@ import server/scenarios {
   Behavior, CommandResult, FakeResponse, PeerRequest, Peers, peer_address, run_command, set_peer,
   set_peer_behavior, start_command,
 }
-import ./fixtures { day, for_two, recipe_of, sheet_of }
+import ./fixtures { catalog_of, day, for_two, recipe_of, sheet_of }
+import ./kitchens
 import ./recipes { Menu }
+import ./sheets { Sheet }
 
 with scenarios
 
@@ -48,6 +50,10 @@ with Peers = FakeServers {
   documents: Map.of(demo_files, ((path, bytes)) => (Text(path), bytes.utf8_lossy())),
 }
 
+fn serve_sheets(ingredient: Str, on_file: List<Sheet>) {
+  Peers.documents["ingredients/{ingredient}/sheets"] = `{"sheets": ` + json.encode(on_file) + `}`
+}
+
 fn with_servers(scene: fn()) {
   variables: [Str] = [
     "RECIPES_URL={peer_address("recipes")}",
@@ -72,6 +78,24 @@ test "a week with one label and one blocked dish" {
       stdout: week_two,
       stderr: "boxlabels: no label for 1 of 2 dishes\n",
     }
+  })
+}
+
+// The claims and the model start from a catalog, so this checks that fetching loses none of it.
+test "a dish is printed as it would be from all that the servers have" (seed: u64) {
+  kitchen = kitchens.from_seed(seed)
+  known = catalog_of(kitchen.recipes, kitchen.sheets)
+  menu = Menu { week: "W", packing_date: known.packing_date, dishes: [kitchen.dish] }
+  Peers.documents["menus/W"] = json.encode(menu)
+  for id, recipe in known.recipes { Peers.documents["recipes/{id}"] = json.encode(recipe) }
+  for id, on_file in known.sheets { serve_sheets(id, on_file) }
+
+  outcome = labels.for_dish(known, kitchen.dish)
+  text = report.dish_text(known, kitchen.dish, outcome)
+  with_servers(() => {
+    run = run_command("W")
+    expect run.stdout == "Week W: 1 dish, packed on 2027-01-11\n\n{text}"
+    expect run.exit_code == if outcome is :labeled(_) { 0 } else { 1 }
   })
 }
 
@@ -189,10 +213,7 @@ fn serve_recipe(id: Str, items: [Text]) {
   for item in items {
     is_ingredient = item == item.lower_ascii()
     lines.push(if is_ingredient { "1 g {item}" } else { "1 serving {item}" })
-    if is_ingredient {
-      sheet = json.encode(sheet_of(item, [item]))
-      Peers.documents["ingredients/{item}/sheets"] = `{"sheets": [` + sheet + "]\}"
-    }
+    if is_ingredient { serve_sheets(item, [sheet_of(item, [item])]) }
   }
 
   recipe = recipe_of(id, "2 serving", lines.map(line => line[..]))

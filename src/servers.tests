@@ -17,6 +17,25 @@ test "a call is tried three times" {
   }
 }
 
+test "a call isn't tried a fourth time" {
+  status = each(429, 500, 502, 503, 504)
+  var http = web.FakeHttp { replies: List.filled_by(4, _ => web.reply(u16(status))) }
+  with Http = edit http { expect both().recipe("Soup") fails :bad_answer(_) }
+
+  expect http.sent.size == 3
+}
+
+test "one invalid sheet spoils the whole answer, even if it has expired" {
+  expired = Sheet { ..sheet_of("salt", ["celery"]), valid_until: day("2027-01-02") }
+  answer = json.encode(SheetList { sheets: [sheet_of("salt"), expired] })
+  with Http = web.FakeHttp {
+    replies: [web.reply(200, answer), web.reply(200, answer.replace("celery", ""))],
+  } {
+    expect both().sheets("salt", day("2027-01-11")) == [sheet_of("salt"), expired]
+    expect both().sheets("salt", day("2027-01-11")) fails :bad_answer(_)
+  }
+}
+
 test "only a 404 means that something is missing" {
   with Http = web.FakeHttp { replies: [web.reply(404), web.reply(403), web.reply(200, "<html>")] } {
     expect both().recipe("Soup") fails :missing

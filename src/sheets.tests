@@ -46,3 +46,7 @@ test "a sheet is valid on its first and last days, and not outside them" {
 test "a sheet with no last day doesn't expire" {
   expect sheet_of("salt").is_valid_on(day("9999-12-31"))
 }
+
+test "case and spaces are ignored in allergens beyond ASCII too" {
+  expect allergen_name(each("sésame", "SÉSAME", "\u{a0}Sésame\u{2003}")) == "sésame"
+}
