@@ -245,6 +245,17 @@ test "a dish keeps its label, however many of another's sheets get no answer" {
   })
 }
 
+test "on a long menu, the last dishes keep their labels though the first get no answer" {
+  (dishes, foods) = (numbered("Dish", 40), numbered("food", 40))
+  serve_menu("W", dishes)
+  for at, dish in dishes { serve_recipe(dish, [foods[at]]) }
+  fail_calls(each(dishes, foods)[..35], :dropped)
+  with_servers(() => {
+    has_label = dishes_in(run_command("W")).map(text => text.contains("\nAllergens: "))
+    expect has_label == List.filled_by(40, at => at >= 35)
+  })
+}
+
 test "a recipe that was passed over for a blocked dish is fetched for one that needs it deeper" {
   pastes = numbered("Paste", 16)
   serve_menu("W", ["Curry", "Pie"])
