@@ -88,7 +88,15 @@ fn warnings_for(known: Catalog, items: [Item]) -> List<Warning> {
 fn warnings_of(known: Catalog, item: Item) -> List<Warning> {
   claim every warning: Warning { result.has(warning) == carries(known, item, warning) }
 
-  known.valid_sheets(item).flat_map(sheet => sheet.warnings())
+  warnings_on(known.valid_sheets(item))
+}
+
+fn warnings_on(valid: [Sheet]) -> List<Warning> {
+  claim every warning: Warning {
+    result.has(warning) == any sheet in valid { sheet.declares(warning) }
+  }
+
+  valid.flat_map(sheet => sheet.warnings())
 }
 
 fn sources(known: Catalog, item: Item, warning: Warning) -> List<Source> {

@@ -63,8 +63,7 @@ pub fn for_dish(known: Catalog, dish: Dish) -> Outcome {
   claim if result is :labeled(label) { has_all_ingredients(known, dish, label.ingredients) }
   claim if result is :labeled(label) { label.per_serving.map(row => row.0) == Nutrient.all }
 
-  // Each has its total over all routes, and the range covers every box, however deep its recipes
-  // go.
+  // Each has its total over all routes, and the range covers every box, to any depth.
   claim if result is :labeled(label) {
     any enough: Size {
       every depth: Int {
