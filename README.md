@@ -52,13 +52,25 @@ It exits with 0 if every dish has a label, 1 if any is blocked, 2 for a wrong ar
 
 ## What's proved, and what's tested
 
-Given the documents that were fetched, these are proved of every label (src/labels.stet, with the terms in src/rules.stet):
+The proofs start from the documents that were fetched, and cover a run that doesn't panic. "What may be packed" means through any depth of recipes and approved substitutes, with any sheet that's valid on the packing date.
 
-- It has every allergen and "may contain" on every valid sheet of everything that may be packed, through any depth of recipes and approved substitutes.
-- Every ingredient that may be packed has a sheet that's valid on the packing date, and no recipe is missing.
-- Wherever a volume, a piece or a serving has to be weighed, the sheet or the recipe states its density or weight.
-- No ingredient id is listed twice.
+**Proved of the printed text** (`print_dish` in src/main.stet):
 
-Adding, multiplying and dividing fractions is proved exact. That a common factor divides evenly is checked on every call.
+- A label's "Allergens" and "May contain" lines name every allergen of what may be packed, on the line where its sheet puts it, and no other.
 
-The rest is only tested. A model that packs every possible box checks the combined weights, the ranges, that a sound dish does get a label, and that a label has no extra allergens. Examples cover the sizes of units, the order of ingredients, the chains, cycles, the folding of allergens' names and the printed text. Fetching is tested against fake servers with injected faults, and over real sockets with a week of 200 dishes.
+**Proved of a label before it's printed** (`for_dish` in src/labels.stet, with the terms in src/rules.stet and src/boxes.stet):
+
+- Every ingredient of what may be packed is listed exactly once, and no other is.
+- An ingredient's weight is its total over all routes. Its range runs exactly from the least in any box to the most, and so does each nutrient's for a serving. That includes converting units and scaling batches.
+- Each chain is a real route from the dish, and if it ends in a sheet, that sheet is valid and gives the allergen.
+- There's no label if a recipe or a valid sheet is missing, or if a volume, a piece or a serving has to be weighed and its density or weight isn't stated.
+- A blocked dish has a reason. Each is one of those faults or a document that wasn't fetched, in that dish itself, or else a cycle that the search of its recipes reported.
+
+**Checked on every call:** a common factor divides a fraction evenly, and a recipe is worked out after those that it uses. The program would stop if either failed.
+
+**Only tested:**
+
+- The rest of the printed text, including the rounded figures, the ingredients' names and order, and that the chains leave out no route. These are compared with a model that packs every box and follows every route (src/model.tests). Its generated kitchens have every unit and nutrient, up to three substitutes to a line and four levels of recipes.
+- Finding cycles, and that a sound dish gets its label with no panic, by the same model.
+- Reading JSON, ignoring case and spaces in allergens' names, and the wording of a blocked dish's reasons, by examples.
+- Fetching, and that every dish on the menu is printed. Fake servers check that no document is lost, and that one dish's failed calls cost no other its label, on generated weeks and with injected faults. A week of 200 dishes runs over real sockets.
