@@ -72,6 +72,23 @@ test "substitutes' allergens and traces are printed, even from inside another su
     """)
 }
 
+test "a chain names the food whose sheet gives the allergen, and not another that may be packed" {
+  known = catalog_of(
+    [recipe_of("Fry", "2 serving", ["9 g oil"])],
+    [
+      Sheet { ..sheet_of("oil"), id: "S-1", name: "Sunflower oil" },
+      Sheet { ..sheet_of("oil", ["peanuts"]), id: "G-1", name: "Groundnut oil", supplier: "Best" },
+    ],
+  )
+  expect printed(known, "Fry").ends_with("""
+    Allergens: peanuts
+      peanuts
+        Fry > Groundnut oil [Best, sheet G-1]
+    May contain: none declared
+
+    """)
+}
+
 test "a blocked dish shows each reason once, and no part of a label" {
   known = catalog_of(
     [
