@@ -208,18 +208,17 @@ fn foods_in(boxes: [Packed]) -> List<Text> {
 data Route { steps: List<Text>, sheet: Sheet }
 
 // This is only for a dish that has a label.
-fn Kitchen.every_route(self) -> List<Route> {
-  dish: Item = :recipe(@dish.recipe)
-  @routes_from(dish, [@name_of(dish)])
-}
+fn Kitchen.every_route(self) -> List<Route> { @routes_from(:recipe(@dish.recipe), [], "") }
 
-fn Kitchen.routes_from(self, item: Item, steps: [Text]) -> List<Route> fails NoLabel {
+// `note` follows the item's name. A food is called what the route's own sheet calls it.
+fn Kitchen.routes_from(self, item: Item, above: [Text], note: Str) -> List<Route> fails NoLabel {
   match item {
-    :ingredient(id) => @sheets_for(id).map(sheet => Route { steps, sheet })
+    :ingredient(id) =>
+      @sheets_for(id).map(sheet => Route { steps: above + ["{sheet.name}{note}"], sheet })
     :recipe(id) => @recipe(id).lines.flat_map(line => permitted(line).flat_map(portion => {
       usual = line.portion.value.of
-      note = if portion.of == usual { "" } else { " (instead of {@name_of(usual)})" }
-      @routes_from(portion.of, steps + ["{@name_of(portion.of)}{note}"])
+      instead = if portion.of == usual { "" } else { " (instead of {@name_of(usual)})" }
+      @routes_from(portion.of, above + ["{@recipe(id).name}{note}"], instead)
     }))
   }
 }
