@@ -24,6 +24,7 @@
 - Ingredients are ordered by their greatest weight, then their least, then their names.
 - A sheet is valid on its first and its last day. One with no `valid_until` doesn't expire.
 - Allergens are matched without regard to case or surrounding spaces. One can be under both "Allergens" and "May contain".
+- A chain calls its food what the sheet that it cites does, even if the list of ingredients has another name for it.
 - A chain that reaches a recipe already shown for that allergen ends in "as above".
 - A range is rounded outward. A figure that's the same in every box is rounded to the nearest, and a trace prints as "under 0.1 g", never as 0.
 - A dish is also blocked by a recipe that contains itself, or a document that can't be fetched, is invalid or is about something else. One invalid sheet spoils its whole answer, whatever its dates.

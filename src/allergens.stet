@@ -14,7 +14,7 @@ pub data Link { item: Item, instead_of: Item? = none }
 
 // A chain that reaches a recipe which an earlier chain went through stops there. That accounts for
 // every route in few lines, though the routes can double with each level of recipes.
-pub type Source = sheet(id: Id, supplier: Name) | earlier_chain
+pub type Source = sheet(id: Id, food: Name, supplier: Name) | earlier_chain
 
 // Whether the list has every warning of everything that may be packed, and no other.
 pub spec fn lists_all(known: Catalog, dish: Dish, listed: [Allergen]) -> Bool {
@@ -53,11 +53,12 @@ spec fn is_choice(line: Line, link: Link) -> Bool {
 }
 
 spec fn is_source(known: Catalog, item: Item, warning: Warning, source: Source) -> Bool {
-  :sheet(id, supplier) = source else return item is :recipe(_)
+  :sheet(id, food, supplier) = source else return item is :recipe(_)
   any sheet: Sheet {
     applies(known, item, sheet)
       and sheet.declares(warning)
       and sheet.id == id
+      and sheet.name == food
       and sheet.supplier == supplier
   }
 }
@@ -103,7 +104,7 @@ fn sources(known: Catalog, item: Item, warning: Warning) -> List<Source> {
   claim every source in result { is_source(known, item, warning, source) }
 
   declaring = known.valid_sheets(item).filter(sheet => sheet.warnings().has(warning))
-  declaring.map(sheet => Source.sheet(sheet.id, sheet.supplier))
+  declaring.map(sheet => Source.sheet(sheet.id, sheet.name, sheet.supplier))
 }
 
 // The recipes that each item goes directly into.

@@ -19,7 +19,7 @@ test "a trace in a substitute's substitute is found, with its chain" {
   expect of_dish(known, for_two("Bowl")) == [
     Allergen {
       warning: Warning { presence: :contains, allergen: "tree nuts" },
-      chains: [Chain { links, source: :sheet("cashews-1", "Acme") }],
+      chains: [Chain { links, source: :sheet("cashews-1", "cashews", "Acme") }],
     },
   ]
 }
@@ -50,7 +50,7 @@ test "a second route into a sauce is shown as far as that sauce" {
   expect of_dish(known, for_two("Bowl"))[0].chains == [
     Chain {
       links: [through("Bowl"), through("Glaze"), through("Base"), miso],
-      source: :sheet("miso-1", "Acme"),
+      source: :sheet("miso-1", "miso", "Acme"),
     },
     Chain { links: [through("Bowl"), through("Base")], source: :earlier_chain },
   ]

@@ -384,7 +384,7 @@ test "a label says exactly what packing every possible box shows" (seed: u64) {
     expect listed.map(found => found.warning.allergen) == allergens_along(routes, presence)
   }
 
-  expect label.allergens.all(found => found.chains.any(chain => chain.source is :sheet(_, _)))
+  expect label.allergens.all(found => found.chains.any(chain => chain.source is :sheet(_, _, _)))
 }
 
 test "the printed names, order and figures are the model's" (seed: u64) {

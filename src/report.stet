@@ -103,15 +103,16 @@ fn allergens_text(known: Catalog, title: Str, listed: [Allergen]) -> Text {
 }
 
 fn chain_text(known: Catalog, chain: Chain) -> Text {
-  route = chain.links.map(link => link_text(known, link)).join(" > ")
-  match chain.source {
-    :sheet(id, supplier) => "{route} [{supplier}, sheet {id}]"
-    :earlier_chain => "{route} > as above"
-  }
+  var steps = chain.links.map(link => link_text(known, link, known.name_of(link.item)))
+  :sheet(id, food, supplier) = chain.source else return "{steps.join(" > ")} > as above"
+
+  // An ingredient's sheets may be for different products, so the one that's cited names the food.
+  last = steps.size - 1
+  steps[last] = link_text(known, chain.links[last], food)
+  "{steps.join(" > ")} [{supplier}, sheet {id}]"
 }
 
-fn link_text(known: Catalog, link: Link) -> Text {
-  name = known.name_of(link.item)
+fn link_text(known: Catalog, link: Link, name: Str) -> Text {
   if link.instead_of is some(usual) { "{name} (instead of {known.name_of(usual)})" } else { name }
 }
 
