@@ -15,7 +15,7 @@ with scenarios
 const demo_files = embed "../demo/"
 const week_two: Str = embed "../test/2027-W02.txt"
 
-type Fault = dropped | stalled | busy | busy_once | missing | garbled
+type Fault = dropped | stalled | stalled_behind_proxy | busy | busy_once | missing | garbled
 
 shared type FakeServers {
   documents: Map<Text, Text>,
@@ -35,6 +35,7 @@ FakeServers is Peers {
       none => FakeResponse { body: @documents.get(path) else return FakeResponse { status: 404 } }
       some(:dropped) => FakeResponse { status: 0 }
       some(:stalled) => FakeResponse { status: 0, delay_ms: 20_000 }
+      some(:stalled_behind_proxy) => FakeResponse { status: 504, delay_ms: 9000 }
       some(:busy) => FakeResponse { status: 503, delay_ms: 1000 }
       some(:busy_once) => {
         _ = @faults.swap_remove(id)
@@ -282,6 +283,23 @@ test "a server that hangs gets one group of calls, and then one for each other d
   with_servers(() => {
     expect run_command("W").stdout.count("couldn't be fetched") == 100
     expect Set.of(Peers.asked).count(call => call.starts_with("ingredients/")) == 16 + 4
+  })
+}
+
+test "a server that hangs is given up on, even behind a proxy or if a cache has a few sheets" {
+  dishes = numbered("Dish", 4)
+  (fault, cached) = each((Fault.stalled_behind_proxy, 0), (Fault.stalled, 1))
+  serve_menu("W", dishes)
+  for dish in dishes {
+    spices = numbered("{dish.lower_ascii()}-spice", 64)
+    serve_recipe(dish, spices)
+    for group in spices.chunks(16) { fail_calls(group[cached..], fault) }
+  }
+
+  with_servers(() => {
+    started = Clock.now()
+    expect run_command("W").stdout.count("NO LABEL") == 4
+    expect Clock.now() - started < 4m
   })
 }
 
