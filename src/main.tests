@@ -356,3 +356,41 @@ test "a dish loses its label only if one of its own documents fails" (seed: u64)
     }
   })
 }
+
+// A slow call takes about half a minute to fail, so their number is what a planner waits for.
+test "few slow calls are spent on a server that's down, however it fails" (seed: u64) {
+  var rng = random.new(seed)
+  dishes = numbered("Dish", rng.between(3, 5))
+  serve_menu("W", dishes)
+
+  var needs = Map<Text, List<Text>>()
+  for dish in dishes {
+    (sauces, foods) = (numbered("{dish}-sauce", 16), numbered("{dish.lower_ascii()}-food", 16))
+    serve_recipe(dish, sauces)
+    for at, sauce in sauces {
+      serve_recipe(sauce, ["{sauce}-base"])
+      serve_recipe("{sauce}-base", [foods[at]])
+    }
+
+    needs[dish] = sauces + sauces.map(sauce => "{sauce}-base") + foods
+  }
+
+  // Either server may be down, or both, for some calls or for all.
+  ways: List<Fault> = [:dropped, :stalled, :stalled_behind_proxy, :busy]
+  faults = rng.sample(ways, rng.between(1, 2))
+  shares = List.filled_by(3, _ => [0.0, 0.0, 0.05, 0.5, 0.8, 1.0][rng.below(6)])
+  for _, ids in needs {
+    for at, id in ids {
+      if rng.chance(shares[at / 16]) { Peers.faults[id] = faults[rng.below(faults.size)] }
+    }
+  }
+
+  with_servers(() => {
+    has_label = dishes_in(run_command("W")).map(text => text.contains("\nAllergens: "))
+    expect has_label == dishes.map(dish => not needs[dish].any(id => Peers.faults.has(id)))
+
+    asked = Set.of(Peers.asked).map(call => Text(call.split('/').list()[1]))
+    slow = asked.count(id => Peers.faults.get(id) is some(:stalled | :stalled_behind_proxy))
+    expect slow <= 2 * 16 + dishes.size
+  })
+}
