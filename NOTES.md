@@ -29,4 +29,4 @@
 - A range is rounded outward. A figure that's the same in every box is rounded to the nearest, and a trace prints as "under 0.1 g", never as 0.
 - A dish is also blocked by a recipe that contains itself, or a document that can't be fetched, is invalid or is about something else. One invalid sheet spoils its whole answer, whatever its dates.
 - Each document is asked for once in a run, with up to three attempts of 10 s. Redirects aren't followed.
-- Calls go in groups of 16, eight at a time. If none in a group is answered, each dish goes on one call at a time, until one of its own fails. So a server that hangs costs at most one more call for each dish, and a dish that's blocked anyway may have documents that were never asked for.
+- Calls go in groups of 16, eight at a time. If none in a group is answered, or the groups that had a failure have taken a minute in all, each dish goes on one call at a time, until one of its own fails. From then on a server that hangs costs at most one more call for each dish, and a dish that's blocked anyway may have documents that were never asked for.

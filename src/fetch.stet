@@ -14,9 +14,14 @@ const max_calls_at_once = 8
 // of ingredients.
 const calls_per_group = 16
 
+// The same goes once the groups that had a failure have taken this long in all, since a server can
+// hang for only some calls, or behind a proxy that answers for it. It's a time and not a count, so
+// that a burst of quick failures isn't spread over every dish.
+const max_time_lost = 1m
+
 type Fetched = recipe(Recipe) | sheets(ingredient: Text, List<Sheet>) | failed(servers.Failure)
 
-type Search { known: Catalog, asked: Set<Item> = Set() }
+type Search { known: Catalog, asked: Set<Item> = Set(), time_lost: Duration = 0s }
 
 // A failure is recorded and not passed on, so that it blocks only the dishes that need that item.
 pub fn catalog_for(apis: Servers, menu: Menu) -> Catalog {
@@ -49,7 +54,7 @@ fn Search.follow(edit self, apis: Servers, dishes: [Dish]) -> Set<Item> {
 // The items are all from one server.
 fn Search.fetch_while_answered(edit self, apis: Servers, items: [Item]) {
   for group in items.chunks(calls_per_group) {
-    if not @fetch_group(apis, group) { return }
+    if @time_lost >= max_time_lost or not @fetch_group(apis, group) { return }
   }
 }
 
@@ -74,17 +79,20 @@ fn Search.next_call_for(self, dish: Dish) -> Item? {
 
 fn Search.give_up_on_the_rest(edit self, dishes: [Dish]) {
   for item in dishes.flat_map(dish => @known.items_in(dish)) {
-    if not @asked.has(item) { @known.failures[item] = "a server had stopped answering" }
+    if not @asked.has(item) {
+      @known.failures[item] = "not tried, after other calls had failed"
+    }
   }
 }
 
 // Returns whether any call was answered.
 fn Search.fetch_group(edit self, apis: Servers, group: [Item]) -> Bool {
-  date = @known.packing_date
+  (date, started) = (@known.packing_date, Clock.monotonic())
   answers = tasks.map(group, max_tasks: max_calls_at_once, item => fetch_item(apis, date, item))
   is_answered = answers.any(answer => answer is not :failed(:no_answer(_)))
   for at, answer in take answers { record(edit @known, group[at], answer) }
   @asked.extend(group)
+  if group.any(item => @known.failures.has(item)) { @time_lost += Clock.monotonic() - started }
   is_answered
 }
 

@@ -5,6 +5,7 @@ import server/scenarios {
   Behavior, CommandResult, FakeResponse, PeerRequest, Peers, peer_address, run_command, set_peer,
   set_peer_behavior, start_command,
 }
+import tasks
 import ./fixtures { catalog_of, day, for_two, recipe_of, sheet_of }
 import ./kitchens
 import ./recipes { Menu }
@@ -300,6 +301,23 @@ test "a server that hangs is given up on, even behind a proxy or if a cache has 
     started = Clock.now()
     expect run_command("W").stdout.count("NO LABEL") == 4
     expect Clock.now() - started < 4m
+  })
+}
+
+test "a short burst of failures costs only the dishes whose calls it met" {
+  dishes = numbered("Dish", 20)
+  serve_menu("W", dishes)
+  for dish in dishes {
+    serve_recipe(dish, numbered("{dish.lower_ascii()}-spice", 16))
+  }
+
+  with_servers(() => {
+    set_peer("sheets", :status(503))
+    process = start_command("W")
+    _ = tasks.sleep(1s)
+    set_peer("sheets", :ok)
+    expect process.wait_for_exit(1m) == 1
+    expect process.stdout().count("NO LABEL") <= 3
   })
 }
 
