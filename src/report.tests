@@ -122,3 +122,16 @@ test "a fixed amount is rounded to the nearest, but never to nothing" {
   (amount, shown) = each(("12.34", "12.3"), ("0.05", "0.1"), ("0.049", "under 0.1"), ("0", "0.0"))
   expect range_text(Range { low: number(amount), high: number(amount) }, 1) == shown
 }
+
+test "an allergen is listed once, however its case and accents were typed" {
+  (first, second, listed) = each(
+    ("sésame", "Se\u{301}same", "sésame"),
+    ("Eiweiß", "EIWEISS", "eiweiss"),
+    ("αραχίδες", "ΑΡΑΧΊΔΕΣ", "αραχίδες"),
+  )
+  known = catalog_of(
+    [recipe_of("Bowl", "2 serving", ["9 g paste", "9 g oil"])],
+    [sheet_of("paste", [first]), sheet_of("oil", [second])],
+  )
+  expect printed(known, "Bowl").contains("\nAllergens: {listed}\n")
+}
