@@ -23,7 +23,7 @@
 - Two ingredients are the same if their ids are. If their sheets disagree on the name, the one nearest to the dish is printed, or the first in the recipes' order if several are as near.
 - Ingredients are ordered by their greatest weight, then their least, then their names.
 - A sheet is valid on its first and its last day. One with no `valid_until` doesn't expire.
-- Allergens are matched without regard to case or surrounding spaces. One can be under both "Allergens" and "May contain".
+- Allergens are matched without regard to case, surrounding spaces or how an accent is encoded, and are printed in lower case, with ß as ss. One can be under both "Allergens" and "May contain".
 - A chain calls its food what the sheet that it cites does, even if the list of ingredients has another name for it.
 - A chain that reaches a recipe already shown for that allergen ends in "as above".
 - A range is rounded outward. A figure that's the same in every box is rounded to the nearest, and a trace prints as "under 0.1 g", never as 0.

@@ -84,7 +84,10 @@ pub type Presence = contains | may_contain
 pub data Warning { presence: Presence, allergen: Text }
 
 // Suppliers' "Milk" and "milk " are the same allergen.
-pub fn allergen_name(written: Str) -> Text { unicode.lower(unicode.trim(written)) }
+pub fn allergen_name(written: Str) -> Text {
+  // A key has σ even at the end of a word. Lowering it from a capital puts the final ς back.
+  unicode.lower(unicode.name_key(written).replace("σ", "Σ"))
+}
 
 pub spec fn Sheet.declares(self, warning: Warning) -> Bool {
   match warning.presence {
