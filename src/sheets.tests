@@ -50,3 +50,9 @@ test "a sheet with no last day doesn't expire" {
 test "case and spaces are ignored in allergens beyond ASCII too" {
   expect allergen_name(each("sésame", "SÉSAME", "\u{a0}Sésame\u{2003}")) == "sésame"
 }
+
+// The claims name allergens by `allergen_name`, so they'd still hold if it dropped a word.
+test "no part of an allergen's name is lost" (written: Name) {
+  expect allergen_name("Cereals (Wheat, barley) & 2 more") == "cereals (wheat, barley) & 2 more"
+  expect unicode.name_key(allergen_name(written)) == unicode.name_key(written)
+}
