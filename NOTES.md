@@ -4,7 +4,13 @@
 - SPEC.md gives no API for either server, so README.md defines one, with no sign-in. Do the real servers match it?
 - If several sheets for an ingredient are valid on the packing date, does the newest replace the others? For now any of them may be what's packed, so the label covers them all.
 - Which spoons do the kitchens use? For now a teaspoon is 5 ml and a tablespoon 15 ml. Cups and fluid ounces differ too much between countries, and are refused.
-- Which country's labeling law applies? None is built in. An allergen is whatever a sheet calls it, so "soy" and "soya" are both listed.
+- Which country's labeling law applies? None is built in. An allergen is whatever a sheet calls it, so "soy" and "soya" are both listed, and so is "none".
+- Should the components in a sheet's `made_of` be looked up too? For now they aren't, and that has two costs. A sauce whose sheet has peanuts in `made_of` but no allergens gets "Allergens: none declared", even if the sheet for peanuts says otherwise. And 100 g of soy sauce, with 50 g more inside a bought-in glaze, is listed as "Soy sauce 50 g" beside the components of the 100 g. Looking them up would take our supplier's product to be the one in the glaze.
+- Does a batch still come to its `makes` when a substitute weighs less or more? For now it does. If 250 g of tahini replaces 500 g of peanut butter in 1 kg of sauce, 100 g of it is labeled with up to 25 g of tahini. If the batch really shrinks to 750 g, it has 33 g.
+- Do suppliers use the kitchen's ids in `made_of`? If not, "salt" and "Salt" are two ingredients, and the label lists Salt twice. They could be matched by name, or by a table of ids.
+- Can one id's sheets be for different foods? For now the list has one name for an id, so it can say "Sunflower oil" when groundnut oil may be packed. The allergens cover both. The list could give every name.
+- Must `made_of` add up to exactly 100? For now three components of 33.3 percent block the dish.
+- Do the servers limit the rate of calls? For now calls aren't paced, so a limit of 100 a minute blocks every dish that needs a later call.
 
 ## Rules that always hold
 1. If anything that may be packed has an allergen, even a substitute deep in a sauce, the label names it.
