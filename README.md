@@ -52,17 +52,17 @@ It exits with 0 if every dish has a label, 1 if any is blocked, 2 for a wrong ar
 
 ## What's proved, and what's tested
 
-The proofs start from the documents that were fetched, and cover a run that doesn't panic. "What may be packed" means through any depth of recipes and approved substitutes, with any sheet that's valid on the packing date.
+The proofs start from the documents that were fetched, and cover a run that doesn't panic. "What may be packed" means through any depth of recipes and approved substitutes, with any sheet that's valid on the packing date. A bought-in food is taken as its own sheet describes it: the components in its `made_of` aren't looked up, so they add no allergens and aren't broken down further.
 
 **Proved of the printed text** (`print_dish` in src/main.stet):
 
-- A label's "Allergens" and "May contain" lines name every allergen of what may be packed, on the line where its sheet puts it, and no other.
+- A label has an "Allergens" line and a "May contain" line. They name every allergen that the sheets of what may be packed declare, on the line where its sheet puts it, and no other.
 
 **Proved of a label before it's printed** (`for_dish` in src/labels.stet, with the terms in src/rules.stet and src/boxes.stet):
 
-- Every ingredient of what may be packed is listed exactly once, and no other is.
-- An ingredient's weight is its total over all routes. Its range runs exactly from the least in any box to the most, and so does each nutrient's for a serving. That includes converting units and scaling batches.
-- Each chain is a real route from the dish, and if it ends in a sheet, that sheet is valid and gives the allergen.
+- Every ingredient of what may be packed is listed exactly once, and no other is. Ingredients go by their ids, so two ids with one name are both listed.
+- An ingredient's weight is its total over all routes. Its range runs exactly from the least in any box to the most, and so does each nutrient's for a serving. That includes converting units and scaling batches, where a batch always comes to its `makes`, whatever is substituted.
+- Each chain is a real route from the dish, and if it ends in a sheet, that sheet is valid, gives the allergen and has that name for the food.
 - There's no label if a recipe or a valid sheet is missing, or if a volume, a piece or a serving has to be weighed and its density or weight isn't stated.
 - A blocked dish has a reason. Each is one of those faults or a document that wasn't fetched, in that dish itself, or else a cycle that the search of its recipes reported.
 
@@ -70,7 +70,8 @@ The proofs start from the documents that were fetched, and cover a run that does
 
 **Only tested:**
 
-- The rest of the printed text, including the rounded figures, the ingredients' names and order, and that the chains leave out no route. These are compared with a model that packs every box and follows every route (src/model.tests). Its generated kitchens have every unit and nutrient, up to three substitutes to a line and four levels of recipes.
+- The rest of the printed text, including the rounded figures, the names, the ingredients' order, and that the chains leave out no route. These are compared with a model that packs every box and follows every route (src/model.tests). Its generated kitchens have every unit and nutrient, up to three substitutes to a line and four levels of recipes.
 - Finding cycles, and that a sound dish gets its label with no panic, by the same model.
-- Reading JSON, ignoring case and spaces in allergens' names, and the wording of a blocked dish's reasons, by examples.
-- Fetching, and that every dish on the menu is printed. Fake servers check that no document is lost, and that one dish's failed calls cost no other its label, on generated weeks and with injected faults. A week of 200 dishes runs over real sockets.
+- Tidying an allergen's name (its case, spaces and accents) without losing any of it. The proofs start from the tidied name.
+- Reading JSON, that no other line of a label contradicts the proved ones, and that a blocked dish prints "NO LABEL", the right reasons and no part of a label, by examples.
+- Fetching, and that every dish on the menu is printed. Fake servers check that no document is lost, that one dish's failed calls cost no other its label, and that a server that hangs is given up on. They use generated weeks and injected faults. A week of 200 dishes runs over real sockets.
